@@ -1,0 +1,57 @@
+// Exact decimal numbers, for limits and measurements. Floats won't do: 0.1 + 0.2 has to be the
+// same bound as a typed 0.3.
+import decimal
+
+const whole_digits = 15
+const places = 21
+const figure_end: i128 = 10_000_000_000_000_000_000_000_000_000_000_000_000  // 1e15, in units
+
+// A count of units of 1e-22. That's one more place than a Figure has, which `read_measurement`
+// uses to mark a number that lies between two Figures.
+pub type Value = distinct i128
+
+// A number that's given exactly: a spec limit, a repeatability or a typed limit. The sum of two
+// always fits in a Value.
+pub type Figure = Value where -Value(figure_end) < it < Value(figure_end)
+
+pub const figure_form = "a number with at most 15 digits before the point and 21 after"
+
+// Reads a number such as -1.25 or 3e-9. It's none if that would take rounding.
+pub fn read_figure(text: Str) -> Figure? {
+  value = try read_measurement(text)
+  if i128(value) % 10 != 0 { return none }
+  Figure.of(value)
+}
+
+// Reads a number of any size and precision, since testers log float noise, and 9.9e37 for an
+// overflow. If a Value can't hold it, the result is a stand-in that compares with every Figure, and
+// with every sum of two, just as the number itself does.
+pub fn read_measurement(text: Str) -> Value? {
+  written = try decimal.split(text)
+  (digits, scale) = written.significant()
+  units = magnitude(digits, scale)
+  Value(if written.is_negative { -units } else { units })
+}
+
+// `digits` has no zero at either end, and its last digit stands for 10 to the power of `scale`.
+fn magnitude(digits: Str, scale: Int) -> i128 {
+  if digits.is_empty() { return 0 }
+  digits_to_last_place = digits.size + scale + places
+  if digits_to_last_place > whole_digits + places + 1 { return figure_end * 10 }
+
+  var units: i128 = 0
+  for at in 0..digits_to_last_place {
+    units = units * 10 + if at < digits.size { Int(digits[at] - '0') } else { 0 }
+  }
+
+  has_more_digits = digits_to_last_place < digits.size
+  units * 10 + if has_more_digits { 5 } else { 0 }
+}
+
+// Writes the exact value, with no exponent and no trailing zeros.
+pub fn Value.text(self) -> Text {
+  digits = "{i128(self).abs()}".pad_start(places + 2, '0')
+  point = digits.size - (places + 1)
+  sign = if self < 0 { "-" } else { "" }
+  "{sign}{digits[..point]}.{digits[point..]}".without_trailing_zeros()
+}
