@@ -1,6 +1,5 @@
 import decimal
-
-fn figure(text: Str) -> Figure { read_figure(text) else panic("not a figure") }
+import ./samples { figure }
 
 fn measured(text: Str) -> Value { read_measurement(text) else panic("not a number") }
 
