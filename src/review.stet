@@ -1,0 +1,119 @@
+// The engineer's decisions. Only this module can change them.
+import ./limits { Limits, is_acceptable }
+import ./study { Loss, Study, Yield, is_within_all }
+
+pub type Decision = undecided | accepted(Limits) | set_aside(note: Text)
+
+// `decisions` has one entry for each of the study's specs.
+pub type Review {
+  pub readonly study: Study,
+  pub readonly ranking: List<Loss>,
+  pub readonly decisions: List<Decision>,
+}
+  claim @decisions.size == @study.specs.size
+  claim @ranking == @study.ranking()
+  // No accepted limit is wider than the spec less the guardband.
+  claim every test, decision in @decisions {
+    if decision is :accepted(accepted) { is_acceptable(accepted, @study.specs[test]) }
+  }
+
+pub fn Review.new(take study: Study) -> Review {
+  claim result.study == old study
+  claim every decision in result.decisions { decision is :undecided }
+
+  ranking = study.ranking()
+  decisions = List.filled(study.specs.size, Decision.undecided)
+  Review { study, ranking, decisions }
+}
+
+// Fails with a Refusal if the guardband doesn't allow these limits.
+pub fn Review.accept(edit self, test: Size, accepted: Limits) {
+  require test < @decisions.size
+  claim succeeds == is_acceptable(accepted, @study.specs[test])
+  claim if succeeds {
+    @is_only_change(old self, test, :accepted(accepted))
+  } else {
+    self == old self
+  }
+
+  if @study.specs[test].refusal(accepted) is some(reason) { fail reason }
+  @decisions[test] = :accepted(accepted)
+}
+
+pub fn Review.set_aside(edit self, test: Size, note: Str) {
+  require test < @decisions.size
+  claim @is_only_change(old self, test, :set_aside(note))
+
+  @decisions[test] = :set_aside(note)
+}
+
+pub fn Review.reopen(edit self, test: Size) {
+  require test < @decisions.size
+  claim @is_only_change(old self, test, :undecided)
+
+  @decisions[test] = :undecided
+}
+
+pub spec fn Review.is_only_change(self, before: Review, test: Int, decision: Decision) -> Bool {
+  @study == before.study and every other, now in @decisions {
+    if other == test { now == decision } else { before.decisions.get(other) == now }
+  }
+}
+
+// A test keeps its spec limits until others are accepted.
+pub fn Review.limits_in_force(self, test: Size) -> Limits {
+  require test < @decisions.size
+  claim if @decisions[test] is :accepted(accepted) {
+    result == accepted
+  } else {
+    result == @study.specs[test].limits()
+  }
+
+  match @decisions[test] {
+    :accepted(accepted) => accepted
+    :undecided | :set_aside(_) => @study.specs[test].limits()
+  }
+}
+
+// The yield of all tests together, at the spec limits and with the decisions applied.
+pub data Totals { before: Yield, after: Yield }
+
+pub fn Review.totals(self) -> Totals {
+  claim result.before == @study.total_yield(@spec_limits())
+  claim result.after == @study.total_yield(@all_limits_in_force())
+
+  // Tighter limits never seem to gain yield.
+  claim result.after.passing <= result.before.passing
+
+  Totals {
+    before: @study.total_yield(@spec_limits()),
+    after: @study.total_yield(@all_limits_in_force()),
+  }
+}
+
+fn Review.spec_limits(self) -> List<Limits> {
+  claim result.size == @study.specs.size
+  claim every test, each_limits in result { each_limits == @study.specs[test].limits() }
+
+  @study.specs.map(target => target.limits())
+}
+
+fn Review.all_limits_in_force(self) -> List<Limits> {
+  claim result.size == @study.specs.size
+  claim every test, each_limits in result { each_limits == @limits_in_force(test) }
+
+  List.filled_by(@decisions.size, test => @limits_in_force(test))
+}
+
+// The test's position in the ranking, from 0.
+pub fn Review.rank_of(self, test: Size) -> Size {
+  @ranking.find_where(loss => loss.test == test) else panic("every test is ranked")
+}
+
+// The first undecided test that's ranked below this one. It goes back to the top after the last,
+// so it's none only when every test is decided.
+pub fn Review.next_undecided(self, test: Size) -> Size? {
+  start = @rank_of(test) + 1
+  in_turn = @ranking[start..] + @ranking[..start]
+  in_turn.first_where(loss => @decisions[loss.test] is :undecided)?.test
+}
