@@ -1,0 +1,78 @@
+import ./samples { spec_of, study_of }
+
+fn gauge() -> Map<Text, Guardband> {
+  read_guardbands("test,repeatability\nA,0.5\nB,0\nUNUSED,1\n")
+}
+
+fn two_specs() -> List<Spec> {
+  [spec_of("A", "1", "9", "0.5"), spec_of("B", "", "3e-6", "0")]
+}
+
+fn gauge_problem(rows: Str) -> Text {
+  _ = read_guardbands("test,repeatability\n{rows}") catch e { return described(e) }
+  "none"
+}
+
+fn spec_problem(rows: Str) -> Text {
+  _ = read_specs("test,min,max\n{rows}", gauge()) catch e { return described(e) }
+  "none"
+}
+
+fn lot_problem(text: Str) -> Text {
+  _ = read_parts(text, two_specs()) catch e { return described(e) }
+  "none"
+}
+
+fn described(e: Invalid) -> Text {
+  if e.line is some(line) { "{line}: {e.message}" } else { e.message }
+}
+
+test "specs are read as a spreadsheet saves them" {
+  text = "\u{feff}Max, Test ,MIN,Owner\r\n9, A ,1,\"Lee, J\"\r\n,,,\r\n3E-06,B,,\r\n"
+  expect read_specs(text, gauge()) == two_specs()
+  expect read_specs("test,min,max,unit\nA,1,9, mV\n", gauge())[0].unit == "mV"
+}
+
+test "measurements are matched to tests by their headings" {
+  expect read_parts("part, B,A\n1,2e-6, 5\n2,,7\n,,\n3,,\n", two_specs())
+    == study_of(two_specs(), ["5,2e-6", "7,", ","]).parts
+}
+
+test "a bad gauge study is refused" {
+  expect gauge_problem("A,1\nA,2") == "3: A is listed twice"
+  expect gauge_problem("A,-1") == "2: repeatability is negative"
+  expect gauge_problem("A,") == "2: repeatability is empty"
+  expect gauge_problem("A,5%") == "2: repeatability is \"5%\", which isn't {value.figure_form}"
+  expect read_guardbands("test,sigma\n") fails Invalid { line: none, .. }
+}
+
+test "bad specs are refused" {
+  expect spec_problem("") == "there are no tests"
+  expect spec_problem(",1,2") == "2: the test has no name"
+  expect spec_problem("\"A{each("\n", "\t", "\r", "\u{1b}")}B\",1,2")
+    == "2: the test's name has a control character"
+  expect spec_problem("A,1,2\nA,1,2") == "3: A is listed twice"
+  expect spec_problem("A,,") == "2: A has no min and no max"
+  expect spec_problem("A,2,1") == "2: the min of A is above its max"
+  expect spec_problem("C,1,2") == "2: the gauge study has no repeatability for C"
+}
+
+test "a bad lot is refused" {
+  expect lot_problem("") == "there's no column named A"
+  expect lot_problem("A,b\n1,2") == "there's no column named B"
+  expect lot_problem("A,B\n") == "there are no parts"
+  expect lot_problem("A,B\n1,2\n1,nan") == "3: B is \"nan\", which isn't a number"
+  expect lot_problem("A,B\n1,2\n1") == "3: {csv.ErrorKind.wrong_cell_count.message()}"
+  expect lot_problem("A,B, B\n1,2,3") == "1: {csv.ErrorKind.duplicate_column.message()}"
+}
+
+// Changes one byte, or cuts the file there.
+test "a damaged file is read or refused, and never panics" (position: u16, new_byte: Ascii?) {
+  var bytes = copy "test,min,max,repeatability,A,B\nA,-1.5,\"2e3\",0.1,1e-30,\n".bytes
+  at = Int(position) % bytes.size
+  if new_byte is some(byte) { bytes[at] = byte } else { bytes.truncate(at) }
+  text = bytes.utf8_lossy()
+  _ = read_guardbands(text) catch _ {}
+  _ = read_specs(text, gauge()) catch _ {}
+  _ = read_parts(text, two_specs()) catch _ {}
+}
