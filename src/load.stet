@@ -1,0 +1,37 @@
+// Loads a study from its files. The program reads no others.
+import io
+import ./inputs
+import ./study { Part, Study }
+
+// The message names the file, and the line if there is one.
+pub data Failed { message: Text }
+
+pub fn study(specs_file: Path, gauge_file: Path, lot_files: [Path]) -> Study {
+  guardbands = parse_file(gauge_file, text => inputs.read_guardbands(text))
+  specs = parse_file(specs_file, text => inputs.read_specs(text, guardbands))
+
+  var parts = List<Part>()
+  for at, lot in lot_files {
+    refuse_repeat(lot, lot_files[..at])
+    parts.append(parse_file(lot, text => inputs.read_parts(text, specs)))
+  }
+
+  Study { specs, parts }
+}
+
+fn parse_file<T: Owned>(path: Path, parse: fn(Str) -> T fails inputs.Invalid) -> T {
+  text = io.read_text(path) catch e { fail Failed { message: "{e.unquoted()}" } }
+  parse(text) catch e {
+    place = if e.line is some(line) { "{path}, line {line}" } else { "{path}" }
+    fail Failed { message: "{place}: {e.message}" }
+  }
+}
+
+// Overlapping globs would otherwise count a lot's parts twice.
+fn refuse_repeat(lot: Path, earlier: [Path]) {
+  is_repeat = earlier.any(other => io.is_same_file(lot, other)) catch e {
+    fail Failed { message: "{e.unquoted()}" }
+  }
+
+  if is_repeat { fail Failed { message: "{lot}: this lot is named twice" } }
+}

@@ -1,0 +1,17 @@
+import ./samples { three_tests }
+
+test "the ranking shows the yields at both sets of limits" {
+  expect ranking(Review(three_tests()), 2) == """
+    #  Test  Parts lost  At spec  At proposed  Decision
+    1  VOUT           3   80.00%       20.00%  undecided
+    2  IDD            1   60.00%       40.00%  undecided
+    ... and 1 more. Type list for all.
+    """
+}
+
+test "a percentage has enough places to show one part" {
+  expect percent(Yield { passing: 2, parts: 3 }) == "66.67%"
+  expect percent(Yield { passing: 9_999, parts: 10_000 }) == "99.99%"
+  expect percent(Yield { passing: 10_000, parts: 10_001 }) == "99.990%"
+  expect percent(Yield { passing: 1, parts: 1_000_000 }) == "0.0001%"
+}
