@@ -2,9 +2,10 @@
 import cli
 import io
 import system
+import ./dialog { Dialog }
 import ./load
 import ./review { Review }
-import ./views
+import ./session { Session }
 
 // Reviews guardbanded test limits, starting with the tests that lose the most yield.
 data Options {
@@ -17,6 +18,17 @@ type Lots = List<cli.File> where it.size > 0
 
 Options is cli.Cli { specs as "SPECS", gauge as "GAUGE", lots as "LOT" }
 
+fn converse(edit session: Session, edit dialog: Dialog) {
+  dialog.say(session.opening())
+  while dialog.read_command(session.current_name()) is some(line) {
+    if line.is_blank() { continue }
+    match session.run(line) {
+      :say(text) => dialog.say(text)
+      :finish => return
+    }
+  }
+}
+
 fn main() -> u8 {
   options = cli.read<Options>("guardband") catch e { return cli.report(e) }
   study = load.study(
@@ -27,8 +39,7 @@ fn main() -> u8 {
     return io.report(2, "guardband: {system.unquoted_line(e.message)}")
   }
 
-  review = Review(study)
-  Console.print(views.overview(review))
-  Console.print(views.ranking(review, 10))
+  var session = Session(Review(study)), dialog = Dialog.open()
+  converse(edit session, edit dialog) catch e { return io.report(1, "guardband: {e}") }
   0
 }

@@ -25,7 +25,8 @@ fn refused(message: Str) -> CommandResult {
 test "the lots are ranked together" with scenarios {
   with_tool(() => {
     expect run_command(files).stdout.starts_with("""
-      Loaded 3 tests and 5 parts.
+      Loaded 3 tests and 5 parts. Type help for the commands.
+
       #  Test  Parts lost  At spec  At proposed  Decision
       1  VOUT           3   80.00%       20.00%  undecided
       2  IDD            1   60.00%       40.00%  undecided
@@ -43,5 +44,13 @@ test "bad input stops the program before the review" with scenarios {
     expect run_command("gauge.csv specs.csv a.csv")
       == refused("specs.csv: there's no column named repeatability")
     expect run_command("specs.csv gauge.csv").exit_code == 2
+  })
+}
+
+test "piped commands are printed after their prompts" with scenarios {
+  with_tool(() => {
+    output = run_command(files, input: "\nshow \u{1b}[2J\nnext\ndone\nhelp\n").stdout
+    expect output.contains("VOUT> show \u{fffd}[2J\nNo test matches \"\u{fffd}[2J\".\nVOUT> next\n")
+    expect output.contains("IDD> done\n") and not output.contains("> help")
   })
 }

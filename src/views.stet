@@ -1,12 +1,15 @@
 // The text that the engineer sees. Each view is whole lines, with no newline after the last.
 import decimal
 import unicode
+import ./commands { Verb }
+import ./limits { Limits }
 import ./review { Decision, Review }
 import ./study { Yield }
+import ./value { Value }
 
 pub fn overview(review: Review) -> Text {
   tests = review.study.specs.size.with_noun("test")
-  "Loaded {tests} and {review.study.parts.size.with_noun("part")}."
+  "Loaded {tests} and {review.study.parts.size.with_noun("part")}. Type help for the commands."
 }
 
 // The first `max_rows` tests of the ranking.
@@ -33,6 +36,41 @@ pub fn ranking(review: Review, max_rows: Size) -> Text {
   }
 }
 
+// One test's limits, with the yield at each. It starts with a blank line, to set it apart.
+pub fn card(review: Review, test: Size) -> Text {
+  target = review.study.specs[test]
+  at_spec = review.study.yield_at(test, target.limits())
+  at_proposed = review.study.yield_at(test, target.proposed())
+  var rows: List<List<Text>> = [
+    ["", "", "Lower", "Upper", "Passing", "Yield", "Change"],
+    limits_row("Spec", target.limits(), at_spec),
+    limits_row("Proposed", target.proposed(), at_proposed) + [change(at_spec, at_proposed)],
+  ]
+
+  guardband = with_unit(target.guardband, target.unit)
+  var lines: List<Text> = [
+    "",
+    "{target.name}: rank {review.rank_of(test) + 1} of {review.ranking.size}, guardband {guardband}",
+    columns(rows, [:left, :left, :right, :right, :right, :right, :right]),
+  ]
+
+  unmeasured = review.study.unmeasured(test)
+  if unmeasured > 0 {
+    lines.push("  Not measured, so not counted as passing: {unmeasured.with_noun("part")}.")
+  }
+
+  lines.join("\n")
+}
+
+// The empty first cell indents the row.
+fn limits_row(label: Str, limits: Limits, measured: Yield) -> List<Text> {
+  ["", label, side(limits.lower), side(limits.upper), fraction(measured), percent(measured)]
+}
+
+pub fn help() -> Text {
+  columns(Verb.all.map(verb => [verb.form(), verb.purpose]), [])
+}
+
 fn decision_word(decision: Decision) -> Str {
   match decision {
     :undecided => "undecided"
@@ -43,6 +81,19 @@ fn decision_word(decision: Decision) -> Str {
 
 fn columns(rows: [List<Text>], alignments: [unicode.Align]) -> Text {
   unicode.format_table(rows, alignments).trim_end()
+}
+
+fn side(limit: Value?) -> Text { limit?.text() else "none" }
+
+fn with_unit(amount: Value, unit: Str) -> Text { "{amount.text()} {unit}".trim_end() }
+
+fn fraction(measured: Yield) -> Text {
+  "{measured.passing.with_commas()}/{measured.parts.with_commas()}"
+}
+
+// The difference, in percentage points.
+fn change(before: Yield, after: Yield) -> Text {
+  "{hundredths(after.passing - before.passing, before.parts)} pts"
 }
 
 fn percent(measured: Yield) -> Text { "{hundredths(measured.passing, measured.parts)}%" }

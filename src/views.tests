@@ -15,3 +15,14 @@ test "a percentage has enough places to show one part" {
   expect percent(Yield { passing: 10_000, parts: 10_001 }) == "99.990%"
   expect percent(Yield { passing: 1, parts: 1_000_000 }) == "0.0001%"
 }
+
+test "a test's card shows both sets of limits" {
+  expect card(Review(three_tests()), 1) == """
+
+    IDD: rank 2 of 3, guardband 2
+                Lower  Upper  Passing   Yield      Change
+      Spec       none     10      3/5  60.00%
+      Proposed   none      8      2/5  40.00%  -20.00 pts
+      Not measured, so not counted as passing: 2 parts.
+    """
+}

@@ -1,0 +1,34 @@
+// Finds tests by a typed fragment of their names.
+import extra/fuzzy
+
+// `several` has the best match first.
+pub type Found = one(Size) | several(List<Size>) | nothing
+
+// The positions of the names that have the fragment's letters in order, with the best match first.
+pub fn matching(names: [Text], fragment: Str) -> List<Size> {
+  fuzzy.query(fragment).best_match_indexes(names, names.size)
+}
+
+// A whole name wins over the longer names that contain it. Otherwise this never guesses.
+pub fn find(names: [Text], fragment: Str) -> Found {
+  if names.find_where(name => name == fragment) is some(exact) { return :one(exact) }
+
+  same_letters =
+    matching(names, fragment.lower_ascii()).filter(at => names[at].equals_no_case_ascii(fragment))
+  candidates = if same_letters.is_empty() { matching(names, fragment) } else { same_letters }
+  match candidates {
+    [] => :nothing
+    [only] => :one(only)
+    else => :several(candidates)
+  }
+}
+
+const sample: List<Text> = ["IDD_SLEEP", "IDD", "Vout 3.3", "fT", "FT"]
+
+expect find(sample, each("IDD", "idd", "Idd")) == :one(1)
+expect find(sample, each("slp", "IDD_S")) == :one(0)
+expect find(sample, each("Vout 3.3", "v33")) == :one(2)
+expect find(sample, "FT") == :one(4)
+expect find(sample, "ft") is :several([_, _])
+expect find(sample, "id") == :several([1, 0])
+expect find(sample, "gain") == :nothing
