@@ -1,6 +1,13 @@
 // The commands that the engineer can type.
+import ./value { Figure }
 
 pub table Verb | operands: Str | purpose: Str {
+  accept       | "[TEST]"      | "accept the proposed limits"
+  lower        | "LIMIT"       | "accept a different lower limit"
+  upper        | "LIMIT"       | "accept a different upper limit"
+  limits       | "LOWER UPPER" | "accept two different limits"
+  aside        | "NOTE"        | "set the test aside, at its spec limits"
+  reopen       | "[TEST]"      | "take back a decision"
   show         | "[TEST]"      | "go to a test, and see its limits and yields"
   next         | ""            | "go to the next undecided test"
   list         | "[COUNT]"     | "see the ranking, or just its top"
@@ -8,8 +15,20 @@ pub table Verb | operands: Str | purpose: Str {
   done         | ""            | "end the session"
 }
 
-// A `test` is all or part of a test's name, or none for the current test.
-pub type Command = show(test: Text?) | next | list(count: Size?) | help | done
+// A `test` is all or part of a test's name, or none for the current test. A limit of none
+// leaves that side open.
+pub type Command =
+  | accept(test: Text?)
+  | lower(Figure?)
+  | upper(Figure?)
+  | limits(lower: Figure?, upper: Figure?)
+  | aside(note: Text)
+  | reopen(test: Text?)
+  | show(test: Text?)
+  | next
+  | list(count: Size?)
+  | help
+  | done
 
 // A command that can't be carried out. It changes nothing, and the session goes on.
 pub data Mistake { message: Text }
@@ -30,7 +49,15 @@ pub fn parse(line: Str) -> Command {
   if verb.operands.is_empty() and not rest.is_empty() { fail usage(verb) }
 
   test: Text? = if rest.is_empty() { none } else { rest }
+  words = rest.words().list()
   match verb {
+    :accept => :accept(test)
+    :lower if words.size == 1 => :lower(limit(words[0]))
+    :upper if words.size == 1 => :upper(limit(words[0]))
+    :limits if words.size == 2 => :limits(limit(words[0]), limit(words[1]))
+    :aside if not words.is_empty() => :aside(words.join(" "))
+    :lower | :upper | :limits | :aside => fail usage(verb)
+    :reopen => :reopen(test)
     :show => :show(test)
     :next => :next
     :list if rest.is_empty() => :list(none)
@@ -38,6 +65,13 @@ pub fn parse(line: Str) -> Command {
     :help => :help
     :done => :done
   }
+}
+
+fn limit(text: Str) -> Figure? {
+  if text == "none" { return none }
+  figure = value.read_figure(text)
+    else fail Mistake { message: "\"{text}\" isn't {value.figure_form}." }
+  figure
 }
 
 fn count(text: Str) -> Size? {

@@ -15,6 +15,12 @@ pub fn Dialog.say(self, text: Str) {
 // Returns none at the end of the input.
 pub fn Dialog.read_command(edit self, label: Str) -> Text? { @read_plain("{label}> ") }
 
+// Anything but a yes is a no.
+pub fn Dialog.confirm(self, question: Str) -> Bool {
+  answer = @read_plain("{question} [y/N] ") else return false
+  answer.trim().lower_ascii() is "y" | "yes"
+}
+
 // A line from a file or a pipe is printed after its prompt, so the output reads as a transcript.
 fn Dialog.read_plain(self, question: Str) -> Text? {
   is_typed = Terminal.is_terminal(:input)

@@ -19,11 +19,18 @@ type Lots = List<cli.File> where it.size > 0
 Options is cli.Cli { specs as "SPECS", gauge as "GAUGE", lots as "LOT" }
 
 fn converse(edit session: Session, edit dialog: Dialog) {
+  // Limits are accepted only if the latest question was answered yes.
+  claim before Session.accept(_, _) { last Dialog.confirm(_, _) returned true }
+
   dialog.say(session.opening())
   while dialog.read_command(session.current_name()) is some(line) {
     if line.is_blank() { continue }
     match session.run(line) {
       :say(text) => dialog.say(text)
+      :confirm(question, choice) => {
+        is_confirmed = dialog.confirm(question)
+        dialog.say(if is_confirmed { session.accept(choice) } else { "Not accepted." })
+      }
       :finish => return
     }
   }

@@ -54,3 +54,17 @@ test "piped commands are printed after their prompts" with scenarios {
     expect output.contains("IDD> done\n") and not output.contains("> help")
   })
 }
+
+test "only a yes accepts the limits" with scenarios {
+  with_tool(() => {
+    for answer in ["y\n", " YES \n"] {
+      expect run_command(files, input: "accept\n{answer}").stdout
+        .contains("Accepted VOUT from 2 to 8 V.")
+    }
+
+    for answer in ["n\n", "\n", "next\ny\n", ""] {
+      output = run_command(files, input: "accept\n{answer}").stdout
+      expect output.contains("Not accepted.") and not output.contains("Accepted VOUT")
+    }
+  })
+}

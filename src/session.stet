@@ -1,5 +1,6 @@
 // Carries out commands on a review. It uses no ports: each command returns what to do next.
 import ./commands { Command, Mistake }
+import ./limits { Limits }
 import ./names
 import ./review { Review }
 import ./views
@@ -10,7 +11,10 @@ const most_suggestions = 8
 // `current` is the test that commands apply to when they name none.
 pub type Session { review: Review, pub readonly test_names: List<Text>, current: Size }
 
-pub type Reply = say(Text) | finish
+// Limits that the guardband allows, but that the engineer hasn't confirmed yet.
+pub type Choice { test: Size, limits: Limits }
+
+pub type Reply = say(Text) | confirm(question: Text, choice: Choice) | finish
 
 // Starts at the test that loses the most yield.
 pub fn Session.new(take review: Review) -> Session {
@@ -31,14 +35,54 @@ pub fn Session.run(edit self, line: Str) -> Reply {
   @carry_out(commands.parse(line)) catch e { :say(e.message) }
 }
 
+// Records a choice that the engineer has confirmed, and moves on.
+pub fn Session.accept(edit self, choice: Choice) -> Text {
+  @review.accept(choice.test, choice.limits) catch _ { panic("a Choice has been checked") }
+  @move_on_from(choice.test)
+}
+
 fn Session.carry_out(edit self, command: Command) -> Reply {
   match command {
+    :accept(typed) => {
+      test = @find(typed)
+      @offer(test, @review.study.specs[test].proposed())
+    }
+    :lower(lower) => @offer(@current, Limits { ..@starting_limits(), lower })
+    :upper(upper) => @offer(@current, Limits { ..@starting_limits(), upper })
+    :limits(lower, upper) => @offer(@current, Limits { lower, upper })
+    :aside(note) => {
+      @review.set_aside(@current, note)
+      :say(@move_on_from(@current))
+    }
+    :reopen(typed) => {
+      test = @find(typed)
+      @review.reopen(test)
+      :say("{views.outcome(@review, test)}\n{@go_to(test)}")
+    }
     :show(test) => :say(@go_to(@find(test)))
     :next => :say(@advance())
     :list(count) => :say(views.ranking(@review, count else @test_names.size))
     :help => :say(views.help())
     :done => :finish
   }
+}
+
+// Refuses the limits, or asks the engineer to confirm them.
+fn Session.offer(self, test: Size, limits: Limits) -> Reply {
+  target = @review.study.specs[test]
+  if target.refusal(limits) is some(reason) { return :say(views.refusal(target, reason)) }
+  :confirm(views.question(@review, test, limits), Choice { test, limits })
+}
+
+// When only one limit is typed, the other comes from these.
+fn Session.starting_limits(self) -> Limits {
+  if @review.decisions[@current] is :accepted(accepted) { return accepted }
+  @review.study.specs[@current].proposed()
+}
+
+fn Session.move_on_from(edit self, decided: Size) -> Text {
+  @current = decided
+  "{views.outcome(@review, decided)}\n{@advance()}"
 }
 
 fn Session.find(self, typed: Text?) -> Size {

@@ -1,10 +1,17 @@
-import ./samples { three_tests }
+import ./samples { between, spec_of, study_of, three_tests }
 
 fn start() -> Session { Session(Review(three_tests())) }
 
 fn Session.say(edit self, line: Str) -> Text {
   :say(text) = @run(line) else panic("that should only print")
   text
+}
+
+// Runs a command, says yes to its question, and returns the question.
+fn Session.confirm(edit self, line: Str) -> Text {
+  :confirm(question, choice) = @run(line) else panic("that should ask")
+  _ = @accept(choice)
+  question
 }
 
 test "next walks down the ranking, and back to the top" {
@@ -25,4 +32,50 @@ test "list shows the whole ranking, or its top" {
   var session = start()
   expect session.say("list").lines().size == 4
   expect session.say("list 1").ends_with("... and 2 more. Type list for all.")
+}
+
+test "accepting shows the cost, and then moves on" {
+  var session = start()
+  expect session.confirm("accept") == "Accept VOUT from 2 to 8, for a yield of 20.00% (-60.00 pts)?"
+  expect session.current_name() == "IDD"
+  expect session.confirm("accept vref")
+    == "Accept VREF from 1 to 9, for a yield of 80.00% (0.00 pts)?"
+  expect session.review.decisions
+    == [:accepted(between("1", "9")), :undecided, :accepted(between("2", "8"))]
+}
+
+test "a limit that's too wide is refused with the allowed bound" {
+  var session = start()
+  expect session.say(each("lower 1.99", "lower none", "limits 0 8"))
+    == "Refused: the lower limit of VOUT must be at least 2, its spec minimum plus the guardband."
+  expect session.say(each("upper 8.01", "upper none", "limits 2 10"))
+    == "Refused: the upper limit of VOUT must be at most 8, its spec maximum minus the guardband."
+  expect session.say("lower 9")
+    == "Refused: the lower limit of VOUT would be above its upper limit."
+  expect session.review.decisions[2] == :undecided
+}
+
+test "typing one limit keeps the other as proposed, or as accepted" {
+  var session = start()
+  _ = session.confirm("lower 3")
+  expect session.review.decisions[2] == :accepted(between("3", "8"))
+  expect session.say("show VOUT").contains("  Accepted      3      8      1/5  20.00%  -60.00 pts")
+  _ = session.confirm("upper 7")
+  expect session.review.decisions[2] == :accepted(between("3", "7"))
+}
+
+test "a test can be set aside, and reopened" {
+  var session = start()
+  expect session.say("aside ask design")
+    .starts_with("Set VOUT aside. It keeps its spec limits.\n\nIDD: ")
+  expect session.say("show VOUT").ends_with("  Set aside: ask design")
+  expect session.say("reopen").starts_with("VOUT is undecided.\n\nVOUT: ")
+}
+
+test "a test with no room can only be set aside" {
+  var session = Session(Review(study_of([spec_of("NF", "0", "1", "0.6")], ["0.5"])))
+  expect session.say("show").contains("The guardband leaves no room")
+  expect session.say(each("accept", "limits 0.5 0.5"))
+    == "Refused: NF needs a lower limit of at least 0.6 and an upper limit of at most 0.4, so it can only be set aside."
+  expect session.say("aside noisy").ends_with("Every test has a decision. Type done to finish.")
 }

@@ -2,7 +2,7 @@
 import decimal
 import unicode
 import ./commands { Verb }
-import ./limits { Limits }
+import ./limits { Limits, Refusal, Spec }
 import ./review { Decision, Review }
 import ./study { Yield }
 import ./value { Value }
@@ -47,6 +47,11 @@ pub fn card(review: Review, test: Size) -> Text {
     limits_row("Proposed", target.proposed(), at_proposed) + [change(at_spec, at_proposed)],
   ]
 
+  if review.decisions[test] is :accepted(accepted) {
+    at_accepted = review.study.yield_at(test, accepted)
+    rows.push(limits_row("Accepted", accepted, at_accepted) + [change(at_spec, at_accepted)])
+  }
+
   guardband = with_unit(target.guardband, target.unit)
   var lines: List<Text> = [
     "",
@@ -59,12 +64,53 @@ pub fn card(review: Review, test: Size) -> Text {
     lines.push("  Not measured, so not counted as passing: {unmeasured.with_noun("part")}.")
   }
 
+  if target.refusal(target.proposed()) is some(:no_room(_, _)) {
+    lines.push("  The guardband leaves no room between the limits, so none can be accepted.")
+  }
+
+  if review.decisions[test] is :set_aside(note) { lines.push("  Set aside: {note}") }
   lines.join("\n")
 }
 
 // The empty first cell indents the row.
 fn limits_row(label: Str, limits: Limits, measured: Yield) -> List<Text> {
   ["", label, side(limits.lower), side(limits.upper), fraction(measured), percent(measured)]
+}
+
+pub fn refusal(target: Spec, reason: Refusal) -> Text {
+  Spec { name, unit, .. } = target
+  why = match reason {
+    :lower_too_wide(lowest) =>
+      "the lower limit of {name} must be at least {with_unit(lowest, unit)}"
+        + ", its spec minimum plus the guardband"
+    :upper_too_wide(highest) =>
+      "the upper limit of {name} must be at most {with_unit(highest, unit)}"
+        + ", its spec maximum minus the guardband"
+    :no_room(lowest, highest) => "{name} needs a lower limit of at least {with_unit(lowest, unit)}"
+      + " and an upper limit of at most {with_unit(highest, unit)}, so it can only be set aside"
+    :crossed => "the lower limit of {name} would be above its upper limit"
+  }
+
+  "Refused: {why}."
+}
+
+// Asks whether to accept these limits, and says what they'd cost.
+pub fn question(review: Review, test: Size, limits: Limits) -> Text {
+  target = review.study.specs[test]
+  at_spec = review.study.yield_at(test, target.limits())
+  at_limits = review.study.yield_at(test, limits)
+  cost = "{percent(at_limits)} ({change(at_spec, at_limits)})"
+  "Accept {target.name} {range(limits, target.unit)}, for a yield of {cost}?"
+}
+
+// Says what has just been decided.
+pub fn outcome(review: Review, test: Size) -> Text {
+  target = review.study.specs[test]
+  match review.decisions[test] {
+    :undecided => "{target.name} is undecided."
+    :accepted(accepted) => "Accepted {target.name} {range(accepted, target.unit)}."
+    :set_aside(_) => "Set {target.name} aside. It keeps its spec limits."
+  }
 }
 
 pub fn help() -> Text {
@@ -84,6 +130,15 @@ fn columns(rows: [List<Text>], alignments: [unicode.Align]) -> Text {
 }
 
 fn side(limit: Value?) -> Text { limit?.text() else "none" }
+
+fn range(limits: Limits, unit: Str) -> Text {
+  match (limits.lower, limits.upper) {
+    (some(lower), some(upper)) => "from {lower.text()} to {with_unit(upper, unit)}"
+    (some(lower), none) => "from {with_unit(lower, unit)} up"
+    (none, some(upper)) => "up to {with_unit(upper, unit)}"
+    (none, none) => "with no limits"
+  }
+}
 
 fn with_unit(amount: Value, unit: Str) -> Text { "{amount.text()} {unit}".trim_end() }
 
