@@ -11,8 +11,9 @@ pub table Verb | operands: Str | purpose: Str {
   show         | "[TEST]"      | "go to a test, and see its limits and yields"
   next         | ""            | "go to the next undecided test"
   list         | "[COUNT]"     | "see the ranking, or just its top"
+  summary      | ""            | "see the decisions so far, and the total yield change"
   help         | ""            | "see this list"
-  done         | ""            | "end the session"
+  done         | ""            | "end the session, and print the summary"
 }
 
 // A `test` is all or part of a test's name, or none for the current test. A limit of none
@@ -27,6 +28,7 @@ pub type Command =
   | show(test: Text?)
   | next
   | list(count: Size?)
+  | summary
   | help
   | done
 
@@ -62,6 +64,7 @@ pub fn parse(line: Str) -> Command {
     :next => :next
     :list if rest.is_empty() => :list(none)
     :list => :list(count(rest) else fail usage(verb))
+    :summary => :summary
     :help => :help
     :done => :done
   }

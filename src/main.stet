@@ -47,6 +47,11 @@ fn main() -> u8 {
   }
 
   var session = Session(Review(study)), dialog = Dialog.open()
-  converse(edit session, edit dialog) catch e { return io.report(1, "guardband: {e}") }
-  0
+  var exit_code: u8 = 0
+  converse(edit session, edit dialog) catch e { exit_code = io.report(1, "guardband: {e}") }
+
+  // However the session ended, the decisions that were made are printed.
+  dialog.say("")
+  Console.print(session.summary())
+  exit_code
 }

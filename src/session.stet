@@ -29,6 +29,8 @@ pub fn Session.opening(self) -> Text {
   "{views.overview(@review)}\n\n{views.ranking(@review, opening_rows)}\n{views.card(@review, @current)}"
 }
 
+pub fn Session.summary(self) -> Text { views.summary(@review) }
+
 pub fn Session.current_name(self) -> Str { @test_names[@current] }
 
 pub fn Session.run(edit self, line: Str) -> Reply {
@@ -62,6 +64,7 @@ fn Session.carry_out(edit self, command: Command) -> Reply {
     :show(test) => :say(@go_to(@find(test)))
     :next => :say(@advance())
     :list(count) => :say(views.ranking(@review, count else @test_names.size))
+    :summary => :say(@summary())
     :help => :say(views.help())
     :done => :finish
   }

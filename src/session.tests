@@ -79,3 +79,13 @@ test "a test with no room can only be set aside" {
     == "Refused: NF needs a lower limit of at least 0.6 and an upper limit of at most 0.4, so it can only be set aside."
   expect session.say("aside noisy").ends_with("Every test has a decision. Type done to finish.")
 }
+
+test "the summary can be seen before anything is decided" {
+  var session = start()
+  expect session.say("summary") == """
+    Undecided, and left at spec limits: 3 tests
+    Total yield at spec: 80.00% (4/5)
+    Total yield now:     80.00% (4/5)
+    Total yield change:  0.00 pts
+    """
+}

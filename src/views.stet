@@ -3,7 +3,7 @@ import decimal
 import unicode
 import ./commands { Verb }
 import ./limits { Limits, Refusal, Spec }
-import ./review { Decision, Review }
+import ./review { Decision, Review, Totals }
 import ./study { Yield }
 import ./value { Value }
 
@@ -111,6 +111,48 @@ pub fn outcome(review: Review, test: Size) -> Text {
     :accepted(accepted) => "Accepted {target.name} {range(accepted, target.unit)}."
     :set_aside(_) => "Set {target.name} aside. It keeps its spec limits."
   }
+}
+
+// The decided tests in ranked order, and the yield of all tests together.
+pub fn summary(review: Review) -> Text {
+  decided = review.ranking.filter(loss => review.decisions[loss.test] is not :undecided)
+  var lines = List<Text>()
+  if not decided.is_empty() {
+    var rows: List<List<Text>> = [
+      ["Test", "Decision", "Lower", "Upper", "Unit", "At spec", "Now", "Change", "Note"],
+    ]
+    for loss in decided { rows.push(decision_row(review, loss.test)) }
+    lines.push(columns(rows, [:left, :left, :right, :right, :left, :right, :right, :right]))
+  }
+
+  undecided = review.ranking.size - decided.size
+  if undecided > 0 {
+    lines.push("Undecided, and left at spec limits: {undecided.with_noun("test")}")
+  }
+
+  Totals { before, after } = review.totals()
+  lines.push("Total yield at spec: {percent(before)} ({fraction(before)})")
+  lines.push("Total yield now:     {percent(after)} ({fraction(after)})")
+  lines.push("Total yield change:  {change(before, after)}")
+  lines.join("\n")
+}
+
+fn decision_row(review: Review, test: Size) -> List<Text> {
+  target = review.study.specs[test]
+  limits = review.limits_in_force(test)
+  at_spec = review.study.yield_at(test, target.limits())
+  now = review.study.yield_at(test, limits)
+  [
+    target.name,
+    decision_word(review.decisions[test]),
+    side(limits.lower),
+    side(limits.upper),
+    target.unit,
+    percent(at_spec),
+    percent(now),
+    change(at_spec, now),
+    if review.decisions[test] is :set_aside(note) { note } else { "" },
+  ]
 }
 
 pub fn help() -> Text {
