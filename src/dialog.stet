@@ -1,22 +1,53 @@
 // The engineer's side of the session: reading lines, and printing replies.
 import io
 import printf
+import screen_io { ScreenIo }
 import system
+import terminal { NoTerminal }
+import extra/prompt
+import extra/tui
+import ./completion
 
-pub type Dialog {}
+// `editor` holds the history. It's none if there's no terminal to edit on, and lines are then read
+// plainly.
+pub type Dialog { editor: prompt.Input? }
 
-pub fn Dialog.open() -> Dialog { Dialog {} }
+pub fn Dialog.open() -> Dialog {
+  Dialog { editor: if Terminal.is_terminal(:input) { prompt.Input.new("", []) } else { none } }
+}
 
 // Replies quote files and typed text, so their control characters are replaced.
 pub fn Dialog.say(self, text: Str) {
-  for line in text.lines() { Console.print(printf.replace_control_chars(line)) }
+  for line in text.split('\n') { Console.print(printf.replace_control_chars(line)) }
 }
 
-// Returns none at the end of the input.
-pub fn Dialog.read_command(edit self, label: Str) -> Text? { @read_plain("{label}> ") }
+// Returns none at the end of the input. Fails with Interrupted if a signal is ending the program.
+pub fn Dialog.read_command(edit self, current_test: Str, test_names: [Text]) -> Text? {
+  label = "{current_test}> "
+  edit editor = @editor else return @read_plain(label)
+  editor.label = [tui.Run { text: label }]
+  typed = terminal.prompt(screen => with ScreenIo = screen {
+    editor.read(before => completion.complete(test_names, before)) catch _ { :eof }
+  }) catch NoTerminal(_) {
+    @editor = none
+    return @read_plain(label)
+  }
 
-// Anything but a yes is a no.
+  match typed {
+    :text(line) => line
+    :interrupted => ""
+    :eof => none
+  }
+}
+
+// Anything but a yes is a no, including Ctrl-C.
 pub fn Dialog.confirm(self, question: Str) -> Bool {
+  if @editor is not none {
+    return terminal.prompt(screen => with ScreenIo = screen {
+      prompt.confirm(question, false) catch _ { false }
+    })
+  }
+
   answer = @read_plain("{question} [y/N] ") else return false
   answer.trim().lower_ascii() is "y" | "yes"
 }

@@ -23,7 +23,7 @@ fn converse(edit session: Session, edit dialog: Dialog) {
   claim before Session.accept(_, _) { last Dialog.confirm(_, _) returned true }
 
   dialog.say(session.opening())
-  while dialog.read_command(session.current_name()) is some(line) {
+  while dialog.read_command(session.current_name(), session.test_names) is some(line) {
     if line.is_blank() { continue }
     match session.run(line) {
       :say(text) => dialog.say(text)

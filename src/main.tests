@@ -1,5 +1,6 @@
 // These tests run the real main on a simulated machine.
-import server/scenarios { CommandResult, run_command }
+import extra/tui
+import server/scenarios { CommandResult, HostProcess, becomes_true, run_command, start_command }
 
 const files = "specs.csv gauge.csv a.csv b.csv"
 
@@ -86,5 +87,57 @@ test "the session ends with the decisions and the total" with scenarios {
 
         """)
     }
+  })
+}
+
+fn screen(app: HostProcess) -> Text {
+  var pane = tui.Pane.new(80, 24, 0)
+  _ = pane.push(app.terminal_output().bytes)
+  pane.frame(0).text().trim_end()
+}
+
+// Types the keys, and waits for the screen to end with the text.
+fn press(app: HostProcess, keys: Str, expected: Str) {
+  app.type_text(keys)
+  _ = becomes_true(1s, () => screen(app).ends_with(expected))
+  expect screen(app).last_bytes(expected.size) == expected
+}
+
+const up = "\u{1b}[A"
+const ctrl_c = "\u{3}"
+const ctrl_d = "\u{4}"
+
+test "at a terminal, names complete and commands can be recalled" with scenarios {
+  with_tool(() => {
+    app = start_command(files, has_terminal: true)
+    press(app, "show vrf\t", "VOUT> show VREF")
+    press(app, "\r", "VREF>")
+    press(app, "lower 2\r", "[y/N]")
+    press(app, "y\r", "VOUT>")
+    press(app, up, "VOUT> lower 2")
+    press(app, up, "VOUT> show VREF")
+    press(app, ctrl_c, "^C\nVOUT>")
+    app.type_text(ctrl_d)
+    expect app.wait_for_exit(1s) == 0
+    expect screen(app).contains("VREF  accepted      2      9")
+  })
+}
+
+test "at a terminal, Enter, no and Ctrl-C all decline" with scenarios {
+  with_tool(() => {
+    app = start_command(files, has_terminal: true)
+    for answer in ["\r", "n\r", ctrl_c] {
+      press(app, "accept\r", "[y/N]")
+      press(app, answer, "Not accepted.\nVOUT>")
+    }
+  })
+}
+
+test "a terminal that can't edit lines still reads them" with scenarios {
+  with_tool(() => {
+    app = start_command("TERM=dumb {files}", has_terminal: true)
+    app.type_text("accept\ry\rdone\r")
+    expect app.wait_for_exit(1s) == 0
+    expect app.stdout().contains("VOUT  accepted")
   })
 }
