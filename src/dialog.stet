@@ -2,6 +2,7 @@
 import io
 import printf
 import screen_io { ScreenIo }
+import sockets
 import system
 import terminal { NoTerminal }
 import extra/prompt
@@ -9,16 +10,30 @@ import extra/tui
 import ./completion
 
 // `editor` holds the history. It's none if there's no terminal to edit on, and lines are then read
-// plainly.
-pub type Dialog { editor: prompt.Input? }
+// plainly. `uses_stderr` keeps the dialog on the screen when standard output is redirected.
+pub type Dialog { is_typed: Bool, editor: prompt.Input?, uses_stderr: Bool }
 
 pub fn Dialog.open() -> Dialog {
-  Dialog { editor: if Terminal.is_terminal(:input) { prompt.Input.new("", []) } else { none } }
+  is_typed = Terminal.is_terminal(:input)
+  Dialog {
+    is_typed,
+    editor: if is_typed { prompt.Input.new("", []) } else { none },
+    uses_stderr: is_typed and not Terminal.is_terminal(:output),
+  }
+}
+
+// At a prompt Ctrl-C only drops the line, but between two prompts it's a signal, which would end
+// the program and lose every decision.
+pub fn shield_from_ctrl_c<E>(work: fn() fails E) {
+  if Terminal.is_terminal(:input) { sockets.ignore_signals([:int], work) } else { work() }
 }
 
 // Replies quote files and typed text, so their control characters are replaced.
 pub fn Dialog.say(self, text: Str) {
-  for line in text.split('\n') { Console.print(printf.replace_control_chars(line)) }
+  for line in text.split('\n') {
+    safe = printf.replace_control_chars(line)
+    if @uses_stderr { io.print_error(safe) } else { Console.print(safe) }
+  }
 }
 
 // Returns none at the end of the input. Fails with Interrupted if a signal is ending the program.
@@ -54,10 +69,9 @@ pub fn Dialog.confirm(self, question: Str) -> Bool {
 
 // A line from a file or a pipe is printed after its prompt, so the output reads as a transcript.
 fn Dialog.read_plain(self, question: Str) -> Text? {
-  is_typed = Terminal.is_terminal(:input)
-  if is_typed { @say(question) }
+  if @is_typed { @say(question) }
   bytes = try io.read_stdin_line(system.no_limit)
   line = bytes.utf8_lossy()
-  if not is_typed { @say("{question}{line}") }
+  if not @is_typed { @say("{question}{line}") }
   line
 }

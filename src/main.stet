@@ -2,7 +2,7 @@
 import cli
 import io
 import system
-import ./dialog { Dialog }
+import ./dialog { Dialog, shield_from_ctrl_c }
 import ./load
 import ./review { Review }
 import ./session { Session }
@@ -48,7 +48,9 @@ fn main() -> u8 {
 
   var session = Session(Review(study)), dialog = Dialog.open()
   var exit_code: u8 = 0
-  converse(edit session, edit dialog) catch e { exit_code = io.report(1, "guardband: {e}") }
+  shield_from_ctrl_c(() => converse(edit session, edit dialog)) catch e {
+    exit_code = io.report(1, "guardband: {e}")
+  }
 
   // However the session ended, the decisions that were made are printed.
   dialog.say("")

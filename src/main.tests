@@ -141,3 +141,37 @@ test "a terminal that can't edit lines still reads them" with scenarios {
     expect app.stdout().contains("VOUT  accepted")
   })
 }
+
+test "with its output redirected, the dialog stays on the screen" with scenarios {
+  with_tool(() => {
+    app = start_command(files, has_piped_output: true, has_terminal: true)
+    press(app, "aside later\r", "counted as passing: 2 parts.\nIDD>")
+    app.type_text("done\r")
+    expect app.wait_for_exit(1s) == 0
+    expect app.stdout().starts_with("Test  Decision ")
+  })
+}
+
+// Without the editor, Ctrl-C arrives as a signal, as it does between the editor's prompts.
+test "Ctrl-C as a signal doesn't end the session" with scenarios {
+  with_tool(() => {
+    app = start_command("TERM=dumb {files}", has_terminal: true)
+    press(app, "aside later\r", "IDD>")
+    app.signal(:int)
+    expect app.wait_for_exit(10s) is none
+    app.type_text("done\r")
+    expect app.wait_for_exit(1s) == 0
+    expect app.stdout().contains("VOUT  set aside")
+  })
+}
+
+test "a session that's terminated at a prompt still prints its decisions" with scenarios {
+  with_tool(() => {
+    app = start_command(files, has_piped_output: true, has_terminal: true)
+    press(app, "aside later\r", "IDD>")
+    if each(false, true) { press(app, "accept\r", "[y/N]") }
+    app.signal(each(:term, :int))
+    expect app.wait_for_exit(1s) is not none
+    expect app.stdout().contains("VOUT  set aside") and not app.stdout().contains("IDD")
+  })
+}
