@@ -20,7 +20,7 @@ Options is cli.Cli { specs as "SPECS", gauge as "GAUGE", lots as "LOT" }
 
 fn converse(edit session: Session, edit dialog: Dialog) {
   // Limits are accepted only if the latest question was answered yes.
-  claim before Session.accept(_, _) { last Dialog.confirm(_, _) returned true }
+  claim before Review.accept(_, _, _) { last Dialog.confirm(_, _) returned true }
 
   dialog.say(session.opening())
   while dialog.read_command(session.current_name(), session.test_names) is some(line) {

@@ -34,6 +34,9 @@ pub fn Session.summary(self) -> Text { views.summary(@review) }
 pub fn Session.current_name(self) -> Str { @test_names[@current] }
 
 pub fn Session.run(edit self, line: Str) -> Reply {
+  // No command accepts limits by itself. It can only ask for them to be confirmed.
+  claim Review.accept never called
+
   @carry_out(commands.parse(line)) catch e { :say(e.message) }
 }
 
