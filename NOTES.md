@@ -20,3 +20,26 @@
 4. The ranking has every test once, and never puts a test above one that loses more yield.
 5. No limit is accepted until I confirm it, and deciding one test never changes another.
 6. The total yield change counts a part once, however many tests reject it.
+
+## Other rules
+- A measurement that's exactly on a limit is within it.
+- Tests that lose the same yield keep the order of the specs file. Decisions don't change the ranking.
+- Each row of a lot is a part, so a retested part that has two rows counts twice. A row with every
+  cell empty is skipped.
+- Bad input stops the program before the review, with exit code 2. That includes a test that's listed
+  twice, has no limits, has its min above its max, has a missing or negative repeatability, or has no
+  column in one of the lots. It also includes a lot that's empty or named twice, and a cell such as NaN.
+- Test names in the files have to match exactly, apart from spaces around them. The gauge study may
+  list tests that have no spec.
+- A typed TEST is a whole name, in any case, or a fragment that matches just one test. Otherwise the
+  command does nothing, and the current test stays the same.
+- `lower` and `upper` leave the other limit as it was accepted, or else as proposed.
+- The open side of a one-sided spec may be given any limit, or `none`.
+- A lower limit may equal the upper one, but not be above it. If the guardband is more than half the
+  spec's width, no limits can be accepted, and the test is ranked as losing all of its good parts.
+- After a decision, the console goes to the next undecided test in the ranking, and back to the top
+  after the last. A later decision on a test replaces the earlier one.
+- Only y or yes confirms. In piped input, the line after a question is always taken as its answer.
+- The final table lists the decided tests, and counts the others.
+- Percentages have two decimal places, or more if that's needed to show a single part.
+- If the program is terminated at the line editor's prompt, it still prints the final table.
