@@ -107,13 +107,41 @@ fn Review.all_limits_in_force(self) -> List<Limits> {
 
 // The test's position in the ranking, from 0.
 pub fn Review.rank_of(self, test: Size) -> Size {
+  require test < @decisions.size
+  claim result < @ranking.size and @ranking[result].test == test
+  claim every rank, loss in @ranking {
+    if loss.test == test { rank == result }
+  }
+
   @ranking.find_where(loss => loss.test == test) else panic("every test is ranked")
 }
 
 // The first undecided test that's ranked below this one. It goes back to the top after the last,
 // so it's none only when every test is decided.
 pub fn Review.next_undecided(self, test: Size) -> Size? {
+  require test < @decisions.size
+  claim (result is none) == every decision in @decisions { decision is not :undecided }
+  claim if result is some(next) { next < @decisions.size and @decisions[next] is :undecided }
+
+  // The walk never steps over an undecided test.
+  claim if result is some(next) {
+    every other, decision in @decisions {
+      if decision is :undecided { @steps_down(test, next) <= @steps_down(test, other) }
+    }
+  }
+
   start = @rank_of(test) + 1
   in_turn = @ranking[start..] + @ranking[..start]
   in_turn.first_where(loss => @decisions[loss.test] is :undecided)?.test
+}
+
+// How far it is from one test to another, going down the ranking and then round from its top. A
+// test is a whole round away from itself.
+pub spec fn Review.steps_down(self, from: Int, to: Int) -> Int {
+  distance = @position(to) - @position(from)
+  if distance > 0 { distance } else { distance + @ranking.size }
+}
+
+spec fn Review.position(self, test: Int) -> Int {
+  @ranking.find_where(loss => loss.test == test) else 0
 }

@@ -82,6 +82,12 @@ pub fn Study.ranking(self) -> List<Loss> {
     every below in above..result.size { result[above].lost >= result[below].lost }
   }
 
+  claim every below in 0..result.size {
+    every above in 0..below {
+      if result[above].lost == result[below].lost { result[above].test < result[below].test }
+    }
+  }
+
   var losses = List.filled_by(@specs.size, test => @loss(test))
   losses.sort_by_int(loss => -loss.lost)
   losses
