@@ -1,6 +1,6 @@
 // Carries out commands on a review. It uses no ports: each command returns what to do next.
 import ./commands { Command, Mistake }
-import ./limits { Limits }
+import ./limits { Limits, is_acceptable }
 import ./names
 import ./review { Review }
 import ./views
@@ -9,16 +9,23 @@ const opening_rows = 10
 const most_suggestions = 8
 
 // `current` is the test that commands apply to when they name none.
-pub type Session { review: Review, pub readonly test_names: List<Text>, current: Size }
+pub type Session {
+  pub readonly review: Review,
+  pub readonly test_names: List<Text>,
+  pub readonly current: Size,
+}
+  claim @current < @review.decisions.size
+  claim @test_names == @review.study.specs.map(target => target.name)
 
 // Limits that the guardband allows, but that the engineer hasn't confirmed yet.
-pub type Choice { test: Size, limits: Limits }
+pub type Choice { pub readonly test: Size, pub readonly limits: Limits }
 
 pub type Reply = say(Text) | confirm(question: Text, choice: Choice) | finish
 
 // Starts at the test that loses the most yield.
 pub fn Session.new(take review: Review) -> Session {
   require not review.ranking.is_empty()
+  claim result.review == old review and result.current == result.review.ranking[0].test
 
   test_names = review.study.specs.map(target => target.name)
   current = review.ranking[0].test
@@ -37,13 +44,32 @@ pub fn Session.run(edit self, line: Str) -> Reply {
   // No command accepts limits by itself. It can only ask for them to be confirmed.
   claim Review.accept never called
 
+  // It only asks about limits that can be accepted, and the question is about those same limits.
+  claim if result is :confirm(question, choice) {
+    @allows(choice) and question == views.question(@review, choice.test, choice.limits)
+  }
+
   @carry_out(commands.parse(line)) catch e { :say(e.message) }
 }
 
 // Records a choice that the engineer has confirmed, and moves on.
 pub fn Session.accept(edit self, choice: Choice) -> Text {
-  @review.accept(choice.test, choice.limits) catch _ { panic("a Choice has been checked") }
+  proved require @allows(choice)
+  claim Review.accept never failed
+  claim @review.is_only_change(old @review, choice.test, :accepted(choice.limits))
+  claim @has_moved_on_from(choice.test)
+
+  @review.accept(choice.test, choice.limits) catch _ { never }
   @move_on_from(choice.test)
+}
+
+pub spec fn Session.allows(self, choice: Choice) -> Bool {
+  @review.study.specs.get(choice.test) is some(target) and is_acceptable(choice.limits, target)
+}
+
+// The console is at the next undecided test, or still at this one if there's none.
+pub spec fn Session.has_moved_on_from(self, test: Size) -> Bool {
+  test < @review.decisions.size and @current == (@review.next_undecided(test) else test)
 }
 
 fn Session.carry_out(edit self, command: Command) -> Reply {
@@ -87,6 +113,8 @@ fn Session.starting_limits(self) -> Limits {
 }
 
 fn Session.move_on_from(edit self, decided: Size) -> Text {
+  require decided < @review.decisions.size
+
   @current = decided
   "{views.outcome(@review, decided)}\n{@advance()}"
 }
@@ -105,6 +133,8 @@ fn Session.find(self, typed: Text?) -> Size {
 }
 
 fn Session.go_to(edit self, test: Size) -> Text {
+  require test < @review.decisions.size
+
   @current = test
   views.card(@review, test)
 }
