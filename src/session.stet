@@ -1,4 +1,6 @@
 // Carries out commands on a review. It uses no ports: each command returns what to do next.
+part session_rules
+
 import ./commands { Command, Mistake }
 import ./limits { Limits, is_acceptable }
 import ./names
@@ -49,6 +51,18 @@ pub fn Session.run(edit self, line: Str) -> Reply {
     @allows(choice) and question == views.question(@review, choice.test, choice.limits)
   }
 
+  // A line that isn't a command changes nothing, and a command does just what it should.
+  claim if commands.parse(line) fails { self == old self and result is :say(_) }
+  claim if commands.parse(line) returns command { @has_carried_out(old self, command, result) }
+
+  // Whatever is typed, the engineer never finds that a second decision has changed too.
+  claim every test, decision in @review.decisions {
+    every other in 0..test {
+      decision == (old @review).decisions[test]
+        or @review.decisions[other] == (old @review).decisions[other]
+    }
+  }
+
   @carry_out(commands.parse(line)) catch e { :say(e.message) }
 }
 
@@ -61,15 +75,6 @@ pub fn Session.accept(edit self, choice: Choice) -> Text {
 
   @review.accept(choice.test, choice.limits) catch _ { never }
   @move_on_from(choice.test)
-}
-
-pub spec fn Session.allows(self, choice: Choice) -> Bool {
-  @review.study.specs.get(choice.test) is some(target) and is_acceptable(choice.limits, target)
-}
-
-// The console is at the next undecided test, or still at this one if there's none.
-pub spec fn Session.has_moved_on_from(self, test: Size) -> Bool {
-  test < @review.decisions.size and @current == (@review.next_undecided(test) else test)
 }
 
 fn Session.carry_out(edit self, command: Command) -> Reply {
