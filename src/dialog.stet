@@ -57,6 +57,13 @@ pub fn Dialog.read_command(edit self, current_test: Str, test_names: [Text]) -> 
 
 // Anything but a yes is a no, including Ctrl-C.
 pub fn Dialog.confirm(self, question: Str) -> Bool {
+  claim if succeeds and result {
+    prompt.confirm(question, false) returned true
+      or (last Dialog.read_plain(_, shown) returned some(typed)
+        and shown.starts_with(question)
+        and typed.trim().lower_ascii() is "y" | "yes")
+  }
+
   if @editor is not none {
     return terminal.prompt(screen => with ScreenIo = screen {
       prompt.confirm(question, false) catch _ { false }

@@ -6,6 +6,7 @@ import ./dialog { Dialog, shield_from_ctrl_c }
 import ./load
 import ./review { Review }
 import ./session { Session }
+import ./views
 
 // Reviews guardbanded test limits, starting with the tests that lose the most yield.
 data Options {
@@ -18,9 +19,30 @@ type Lots = List<cli.File> where it.size > 0
 
 Options is cli.Cli { specs as "SPECS", gauge as "GAUGE", lots as "LOT" }
 
+// Limits are accepted only if the latest question was about that test and those limits, and was
+// answered yes.
+claim before Review.accept(review, test, limits) {
+  last Dialog.confirm(_, question) returned true
+    and question == views.question(review, test, limits)
+}
+
+// One yes never serves twice: there has been a new question since each earlier acceptance.
+claim before Review.accept(_, _, _) {
+  after Review.accept(_, _, _) returned _ { Dialog.confirm called }
+}
+
+// They're the limits that the latest line asked for.
+claim before Review.accept(_, test, limits) {
+  last Dialog.read_command(_, _, _) returned some(line)
+    and last Session.run(_, typed) returned :confirm(_, choice)
+    and typed == line
+    and choice.test == test
+    and choice.limits == limits
+}
+
 fn converse(edit session: Session, edit dialog: Dialog) {
-  // Limits are accepted only if the latest question was answered yes.
-  claim before Review.accept(_, _, _) { last Dialog.confirm(_, _) returned true }
+  // No yes is lost: each is followed by an acceptance.
+  claim after Dialog.confirm(_, _) returned true { Review.accept returned _ }
 
   dialog.say(session.opening())
   while dialog.read_command(session.current_name(), session.test_names) is some(line) {

@@ -16,6 +16,12 @@ pub type Review {
   claim every test, decision in @decisions {
     if decision is :accepted(accepted) { is_acceptable(accepted, @study.specs[test]) }
   }
+  // Only `accept` accepts limits, so main's rules about calling it cover every acceptance.
+  claim every method except [accept] {
+    every test, decision in @decisions {
+      if decision is :accepted(_) { (old @decisions).get(test) == decision }
+    }
+  }
 
 pub fn Review.new(take study: Study) -> Review {
   claim result.study == old study
