@@ -1,4 +1,5 @@
 // Finds tests by a typed fragment of their names.
+import unicode
 import extra/fuzzy
 
 // `several` has the best match first.
@@ -11,10 +12,21 @@ pub fn matching(names: [Text], fragment: Str) -> List<Size> {
 
 // A whole name wins over the longer names that contain it. Otherwise this never guesses.
 pub fn find(names: [Text], fragment: Str) -> Found {
+  claim if names.has(fragment) { result is :one(found) and names.get(found) == fragment }
+
+  // A whole name, in any case, is found, and never leads to a test that's called something else.
+  claim if names.any(name => unicode.equals_no_case(name, fragment)) {
+    match result {
+      :one(found) => names.get(found) is some(name) and unicode.equals_no_case(name, fragment)
+      :several(_) => true
+      :nothing => false
+    }
+  }
+
   if names.find_where(name => name == fragment) is some(exact) { return :one(exact) }
 
-  same_letters =
-    matching(names, fragment.lower_ascii()).filter(at => names[at].equals_no_case_ascii(fragment))
+  positions = List.filled_by(names.size, at => Size(at))
+  same_letters = positions.filter(at => unicode.equals_no_case(names[at], fragment))
   candidates = if same_letters.is_empty() { matching(names, fragment) } else { same_letters }
   match candidates {
     [] => :nothing
@@ -32,3 +44,6 @@ expect find(sample, "FT") == :one(4)
 expect find(sample, "ft") is :several([_, _])
 expect find(sample, "id") == :several([1, 0])
 expect find(sample, "gain") == :nothing
+
+// A capital that isn't ASCII makes a fuzzy query match case, so whole names can't be found by one.
+expect find(["ΔVth_max", "ΔVth", "Δvth_min"], each("Δvth", "ΔVTH", "δvth")) == :one(1)
