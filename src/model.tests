@@ -1,24 +1,101 @@
-// Compares whole sessions with a plain model of SPEC.md, which works in whole tenths and shares no
-// code with the program.
+// Compares all that a session prints with a plain model of SPEC.md and NOTES.md, which works in
+// whole tenths and shares no code with the program. Only the spacing of columns is ignored.
 import server/scenarios { run_command }
 import ./main
 
+const test_count = 4
+const all_tests: List<Int> = [0, 1, 2, 3]
+
 type Tenths = Int where -3 <= it <= 12
 type Small = Int where 0 <= it <= 3
-type Which = Int where 0 <= it <= 2
+type Which = Int where 0 <= it < test_count
 type Sides = both | only_min | only_max
-
-data Test { low: Small, width: Small, sides: Sides, guardband: Small }
-data Step { test: Which, action: Action, is_confirmed: Bool }
-type Action = accept | limits(Tenths?, Tenths?) | aside | reopen
 type Window = (Int?, Int?)
-type Row = [Tenths?; 3]
+type Row = [Tenths?; test_count]
+
+data Test { low: Small, width: Small, sides: Sides, guardband: Small, has_unit: Bool }
+
+// Each lot starts its columns at a different test.
+data Lot { first_column: Which, first_row: Row, more_rows: List<Row> }
+type MoreLots = List<Lot> where it.size <= 2
+
+// `inside` counts in from the allowed bound, so that typed limits are often on it or next to it.
+type Limit = open | exactly(Tenths) | inside(Offset)
+type Offset = Int where -1 <= it <= 2
+
+type Action =
+  | accept(Which?, Answer)
+  | lower(Limit, Answer)
+  | upper(Limit, Answer)
+  | limits(Limit, Limit, Answer)
+  | aside(note: Small)
+  | reopen(Which?)
+  | show(Which?)
+  | next
+  | list(Which?)
+  | summary
+  | slip(Slip)
+
+table Answer | typed: Str | is_yes: Bool {
+  y          | "y"        | true
+  yes        | "Yes"      | true
+  no         | "n"        | false
+  yeah       | "yeah"     | false
+}
+
+table Slip     | typed: Str   | reply: Str {
+  stray_yes    | "y"          | "There's no command \"y\". Type help for the commands."
+  unknown_test | "accept T9"  | "No test matches \"T9\"."
+  vague_test   | "reopen T"   | "4 tests match \"T\": T0, T1, T2, T3"
+  one_limit    | "limits 0.5" | "Usage: limits LOWER UPPER"
+  no_note      | "aside"      | "Usage: aside NOTE"
+}
+
+type Verdict = undecided | accepted(Window) | set_aside(note: Int)
+
+// `input` is what has been typed so far, and `transcript` is what should have been printed.
+type Model {
+  tests: List<Test>,
+  rows: List<Row>,
+  verdicts: List<Verdict> = List.filled(test_count, Verdict.undecided),
+  current: Int = 0,
+  input: Text = "",
+  transcript: Text = "",
+}
 
 fn Test.window(self, inset: Int) -> Window {
   lower: Int? = if @sides is :only_max { none } else { @low + inset }
   upper: Int? = if @sides is :only_min { none } else { @low + 3 * @width - inset }
   (lower, upper)
 }
+
+fn Test.unit(self) -> Str {
+  if @has_unit { "mV" } else { "" }
+}
+
+fn Test.amount(self, tenths: Int) -> Text { "{written(tenths, "")} {@unit()}".trim() }
+
+fn Test.range(self, window: Window) -> Text {
+  match window {
+    (some(lower), some(upper)) => "from {written(lower, "")} to {@amount(upper)}"
+    (some(lower), none) => "from {@amount(lower)} up"
+    (none, upper) => "up to {@amount(upper else panic("every spec has a side"))}"
+  }
+}
+
+fn Limit.tenths(self, bound: Int?, inward: Int) -> Int? {
+  match self {
+    :open => none
+    :exactly(tenths) => tenths
+    :inside(offset) => (bound else 4) + offset * inward
+  }
+}
+
+fn written(tenths: Int?, absent: Str) -> Text {
+  if tenths is some(number) { "{F64(number) / 10.0}" } else { absent }
+}
+
+fn both_sides(window: Window) -> Text { "{written(window.0, "none")} {written(window.1, "none")}" }
 
 fn is_inside(number: Int, window: Window) -> Bool {
   (window.0 else -99) <= number <= (window.1 else 99)
@@ -28,108 +105,369 @@ fn is_allowed(window: Window, widest: Window) -> Bool {
   (widest.0 else -99) <= (window.0 else -99) <= (window.1 else 99) <= (widest.1 else 99)
 }
 
-fn passing(rows: [Row], test: Int, window: Window) -> Int {
-  rows.count(row => row[test] is some(number) and is_inside(number, window))
+fn counted(count: Int, noun: Str) -> Text { "{count} {noun}{if count == 1 { "" } else { "s" }}" }
+
+fn Model.at_spec(self, test: Int) -> Window { @tests[test].window(0) }
+
+fn Model.proposed(self, test: Int) -> Window { @tests[test].window(@tests[test].guardband) }
+
+fn Model.accepted(self, test: Int) -> Window? {
+  if @verdicts[test] is :accepted(window) { window } else { none }
 }
 
-fn passing_all(rows: [Row], windows: [Window]) -> Int {
-  rows.count(
+fn Model.in_force(self, test: Int) -> Window { @accepted(test) else @at_spec(test) }
+
+fn Model.passing(self, test: Int, window: Window) -> Int {
+  @rows.count(row => row[test] is some(number) and is_inside(number, window))
+}
+
+fn Model.passing_all(self, windows: [Window]) -> Int {
+  @rows.count(
     row => row.any(cell => cell is not none)
-      and [0, 1, 2].all(test => row[test].map(number => is_inside(number, windows[test])) else true)
+      and all_tests.all(test => row[test].map(number => is_inside(number, windows[test])) else true)
   )
 }
 
-fn written(tenths: Int?, absent: Str) -> Text {
-  if tenths is some(number) { "{F64(number) / 10.0}" } else { absent }
+// The good parts that the proposed limits reject.
+fn Model.lost(self, test: Int) -> Int {
+  @rows.count(
+    row => row[test] is some(number)
+      and is_inside(number, @at_spec(test))
+      and not is_inside(number, @proposed(test))
+  )
 }
 
-fn csv_files(tests: [Test], rows: [Row]) -> (Text, Text, Text) {
-  var specs = "test,min,max\n", gauge = "test,repeatability\n", lot = "part,T0,T1,T2\n"
+fn Model.ranked(self) -> List<Int> { all_tests.sorted_by(test => (-@lost(test), test)) }
+
+fn Model.rank(self, test: Int) -> Int { @ranked().find(test) else panic("every test is ranked") }
+
+// A share of all the parts, in percent with two places. A tie rounds to even.
+fn Model.percent(self, count: Int) -> Text {
+  var hundredths = count.abs() * 10_000 / @rows.size
+  twice_rest = 2 * (count.abs() * 10_000 % @rows.size)
+  if twice_rest > @rows.size or (twice_rest == @rows.size and hundredths % 2 == 1) {
+    hundredths += 1
+  }
+
+  "{if count < 0 { "-" } else { "" }}{hundredths / 100}.{(hundredths % 100).zero_pad(2)}"
+}
+
+fn Model.yield_at(self, test: Int, window: Window) -> Text { "{@percent(@passing(test, window))}%" }
+
+fn Model.change_at(self, test: Int, window: Window) -> Text {
+  "{@percent(@passing(test, window) - @passing(test, @at_spec(test)))} pts"
+}
+
+fn Verdict.word(self) -> Str {
+  match self {
+    :undecided => "undecided"
+    :accepted(_) => "accepted"
+    :set_aside(_) => "set aside"
+  }
+}
+
+fn Model.ranking(self, count: Int) -> Text {
+  var text = "# Test Parts lost At spec At proposed Decision"
+  for at, test in @ranked().first_items(count) {
+    yields = "{@yield_at(test, @at_spec(test))} {@yield_at(test, @proposed(test))}"
+    text.add("\n{at + 1} T{test} {@lost(test)} {yields} {@verdicts[test].word()}")
+  }
+
+  if count < test_count {
+    text.add("\n... and {test_count - count} more. Type list for all.")
+  }
+
+  text
+}
+
+fn Model.card_row(self, test: Int, window: Window) -> Text {
+  "{both_sides(window)} {@passing(test, window)}/{@rows.size} {@yield_at(test, window)}"
+}
+
+fn Model.card(self, test: Int) -> Text {
+  proposed = @proposed(test)
+  guardband = @tests[test].amount(@tests[test].guardband)
+  var text = """
+
+    T{test}: rank {@rank(test) + 1} of {test_count}, guardband {guardband}
+    Lower Upper Passing Yield Change
+    Spec {@card_row(test, @at_spec(test))}
+    Proposed {@card_row(test, proposed)} {@change_at(test, proposed)}
+    """
+  if @accepted(test) is some(window) {
+    text.add("\nAccepted {@card_row(test, window)} {@change_at(test, window)}")
+  }
+
+  unmeasured = @rows.count(row => row[test] is none)
+  if unmeasured > 0 {
+    text.add("\nNot measured, so not counted as passing: {counted(unmeasured, "part")}.")
+  }
+
+  if not is_allowed(proposed, proposed) {
+    text.add("\nThe guardband leaves no room between the limits, so none can be accepted.")
+  }
+
+  if @verdicts[test] is :set_aside(note) { text.add("\nSet aside: note {note}") }
+  text
+}
+
+fn Model.summary(self) -> Text {
+  var text = ""
+  decided = @ranked().filter(test => @verdicts[test] is not :undecided)
+  if not decided.is_empty() {
+    text.add("Test Decision Lower Upper Unit At spec Now Change Note\n")
+  }
+
+  for test in decided {
+    now = @in_force(test)
+    text.add("T{test} {@verdicts[test].word()} {both_sides(now)} {@tests[test].unit()} ")
+    text.add("{@yield_at(test, @at_spec(test))} {@yield_at(test, now)} {@change_at(test, now)}")
+    text.add(if @verdicts[test] is :set_aside(note) { " note {note}\n" } else { "\n" })
+  }
+
+  if decided.size < test_count {
+    text.add("Undecided, and left at spec limits: {counted(test_count - decided.size, "test")}\n")
+  }
+
+  before = @passing_all(all_tests.map(test => @at_spec(test)))
+  after = @passing_all(all_tests.map(test => @in_force(test)))
+  text + """
+    Total yield at spec: {@percent(before)}% ({before}/{@rows.size})
+    Total yield now: {@percent(after)}% ({after}/{@rows.size})
+    Total yield change: {@percent(after - before)} pts
+    """
+}
+
+// The reason that's given for refusing limits that aren't allowed.
+fn Model.refusal(self, test: Int, window: Window) -> Text {
+  target = @tests[test]
+  (lowest, highest) = (@proposed(test).0 else -99, @proposed(test).1 else 99)
+  if lowest > highest {
+    "T{test} needs a lower limit of at least {target.amount(lowest)} and an upper limit of "
+      + "at most {target.amount(highest)}, so it can only be set aside"
+  } else if (window.0 else -99) < lowest {
+    "the lower limit of T{test} must be at least {target.amount(lowest)}, "
+      + "its spec minimum plus the guardband"
+  } else if (window.1 else 99) > highest {
+    "the upper limit of T{test} must be at most {target.amount(highest)}, "
+      + "its spec maximum minus the guardband"
+  } else {
+    "the lower limit of T{test} would be above its upper limit"
+  }
+}
+
+fn Model.new(tests: [Test], lots: [Lot]) -> Model {
+  var model = Model { tests: copy tests, rows: lots.flat_map(lot => lot.rows()) }
+  parts = counted(model.rows.size, "part")
+  model.print("Loaded {test_count} tests and {parts}. Type help for the commands.\n")
+  model.print(model.ranking(test_count))
+  model.go_to(model.ranked()[0])
+  model
+}
+
+fn Model.print(edit self, text: Str) { @transcript.add("{text}\n") }
+
+fn Model.enter(edit self, line: Str) {
+  @input.add("{line}\n")
+  @print("T{@current}> {line}")
+}
+
+// Enters a command that may name a test, and returns the test that it's about.
+fn Model.enter_about(edit self, verb: Str, named: Which?) -> Int {
+  @enter(if named is some(test) { "{verb} T{test}" } else { verb })
+  named else @current
+}
+
+fn Model.go_to(edit self, test: Int) {
+  @current = test
+  @print(@card(test))
+}
+
+fn Model.walk_on(edit self) {
+  for step in 1..=test_count {
+    test = @ranked()[(@rank(@current) + step) % test_count]
+    if @verdicts[test] is :undecided { return @go_to(test) }
+  }
+
+  @print("Every test has a decision. Type done to finish.")
+}
+
+fn Model.offer(edit self, test: Int, window: Window, answer: Answer) {
+  if not is_allowed(window, @proposed(test)) {
+    @print("Refused: {@refusal(test, window)}.")
+
+    // The answer is typed even after a refusal, where it must do nothing.
+    @enter(answer.typed)
+    return @print("There's no command \"{answer.typed}\". Type help for the commands.")
+  }
+
+  range = @tests[test].range(window)
+  cost = "{@yield_at(test, window)} ({@change_at(test, window)})"
+  @input.add("{answer.typed}\n")
+  @print("Accept T{test} {range}, for a yield of {cost}? [y/N] {answer.typed}")
+  if not answer.is_yes { return @print("Not accepted.") }
+
+  @verdicts[test] = :accepted(window)
+  @print("Accepted T{test} {range}.")
+  @current = test
+  @walk_on()
+}
+
+fn Model.act(edit self, action: Action) {
+  (lowest, highest) = @proposed(@current)
+  kept = @accepted(@current) else @proposed(@current)
+  match action {
+    :accept(named, answer) => {
+      test = @enter_about("accept", named)
+      @offer(test, @proposed(test), answer)
+    }
+    :lower(limit, answer) => {
+      lower = limit.tenths(lowest, 1)
+      @enter("lower {written(lower, "none")}")
+      @offer(@current, (lower, kept.1), answer)
+    }
+    :upper(limit, answer) => {
+      upper = limit.tenths(highest, -1)
+      @enter("upper {written(upper, "none")}")
+      @offer(@current, (kept.0, upper), answer)
+    }
+    :limits(lower, upper, answer) => {
+      window = (lower.tenths(lowest, 1), upper.tenths(highest, -1))
+      @enter("limits {both_sides(window)}")
+      @offer(@current, window, answer)
+    }
+    :aside(note) => {
+      @enter("aside note {note}")
+      @verdicts[@current] = :set_aside(note)
+      @print("Set T{@current} aside. It keeps its spec limits.")
+      @walk_on()
+    }
+    :reopen(named) => {
+      test = @enter_about("reopen", named)
+      @verdicts[test] = :undecided
+      @print("T{test} is undecided.")
+      @go_to(test)
+    }
+    :show(named) => @go_to(@enter_about("show", named))
+    :next => {
+      @enter("next")
+      @walk_on()
+    }
+    :list(last) => {
+      @enter(if last is some(rank) { "list {rank + 1}" } else { "list" })
+      @print(@ranking(last.map(rank => rank + 1) else test_count))
+    }
+    :summary => {
+      @enter("summary")
+      @print(@summary())
+    }
+    :slip(slip) => {
+      @enter(slip.typed)
+      @print(slip.reply)
+    }
+  }
+}
+
+fn Lot.rows(self) -> List<Row> { [@first_row] + @more_rows }
+
+fn Lot.csv(self) -> Text {
+  columns = all_tests.map(at => (@first_column + at) % test_count)
+  var text = "part,{columns.map(test => "T{test}").join(",")}\n"
+  for row in @rows() {
+    text.add("p,{columns.map(test => written(row[test], "")).join(",")}\n")
+  }
+
+  text
+}
+
+// The gauge study lists the tests in the opposite order to the specs.
+fn csv_files(tests: [Test], lots: [Lot]) -> List<(Text, Text)> {
+  var specs = "test,min,max,unit\n", gauge = "test,repeatability\n"
   for at, test in tests {
     (lower, upper) = test.window(0)
-    specs.add("T{at},{written(lower, "")},{written(upper, "")}\n")
-    gauge.add("T{at},{written(test.guardband, "")}\n")
+    specs.add("T{at},{written(lower, "")},{written(upper, "")},{test.unit()}\n")
   }
 
-  for row in rows {
-    lot.add("p,{row.map(cell => written(cell, "")).join(",")}\n")
-  }
+  for at, test in reverse tests { gauge.add("T{at},{written(test.guardband, "")}\n") }
 
-  (specs, gauge, lot)
+  var files: List<(Text, Text)> = [("specs", specs), ("gauge", gauge)]
+  for at, lot in lots { files.push(("lot{at}", lot.csv())) }
+  files
 }
 
-// The first words of each line of the table that starts with this heading.
-fn table_rows(output: Str, heading: Str, words: Int) -> List<Text> {
-  lines = output.lines()
-  top = lines.find_where(line => line.starts_with(heading)) else return []
-  below = lines[top + 1..]
-  end = below.find_where(line => not ["T0 ", "T1 ", "T2 "].any(name => line.contains(name))) else 0
-  below[..end].map(line => line.words().list().first_items(words).join(" "))
+fn unspaced_lines(text: Str) -> List<Text> {
+  text.lines().map(line => line.words().list().join(" "))
+}
+
+fn expect_session(tests: [Test], lots: [Lot], actions: [Action]) {
+  var model = Model(tests, lots)
+  for action in actions { model.act(action) }
+  model.print("\n{model.summary()}")
+
+  files = csv_files(tests, lots)
+  on_disk = files.map(file => (file.0[..], file.1.bytes))
+  scenarios.run(main.main, autostart: false, files: on_disk, () => {
+    result = run_command(files.map(file => file.0).join(" "), input: model.input)
+    expect result.exit_code == 0 and result.stderr == ""
+
+    printed = unspaced_lines(result.stdout)
+    expected = unspaced_lines(model.transcript)
+    for at, line in expected { expect printed.get(at) == line }
+    expect printed.size == expected.size
+  })
 }
 
 test "a session matches the model" (
-  tests: [Test; 3],
-  first_row: Row,
-  more_rows: List<Row>,
-  steps: List<Step>,
+  tests: [Test; test_count],
+  first_lot: Lot,
+  more_lots: MoreLots,
+  actions: List<Action>,
 ) with scenarios {
-  rows = [first_row] + more_rows
-  at_spec = tests.map(test => test.window(0))
-  proposed = tests.map(test => test.window(test.guardband))
+  expect_session(tests, [first_lot] + more_lots, actions)
+}
 
-  var input = "", refusals = 0, in_force = copy at_spec, decisions = List.filled(3, "")
-  for Step { test, action, is_confirmed } in steps {
-    input.add("show T{test}\n")
-    if action is :aside | :reopen {
-      input.add(if action is :aside { "aside why\n" } else { "reopen\n" })
-      decisions[test] = if action is :aside { "set aside" } else { "" }
-      in_force[test] = at_spec[test]
-      continue
-    }
+// Generated sessions are often short. This one decides every test, some of them twice, and gets
+// each kind of refusal. T1 has no room, and T0 and T2 are tied.
+test "a long session matches the model" with scenarios {
+  tests = [
+    Test { low: 0, width: 3, sides: :both, guardband: 2, has_unit: true },
+    Test { low: 2, width: 1, sides: :both, guardband: 2, has_unit: false },
+    Test { low: 1, width: 3, sides: :only_max, guardband: 1, has_unit: true },
+    Test { low: 3, width: 0, sides: :only_min, guardband: 3, has_unit: false },
+  ]
 
-    var window = proposed[test]
-    if action is :limits(lower, upper) {
-      window = (lower, upper)
-      input.add("limits {written(lower, "none")} {written(upper, "none")}\n")
-    } else {
-      input.add("accept\n")
-    }
+  lots = [
+    Lot { first_column: 0, first_row: [4, 3, 5, 7], more_rows: [[1, 2, 9, 5], [6, 5, none, 4]] },
+    Lot { first_column: 2, first_row: [7, 4, 10, 6], more_rows: [[none, none, none, none]] },
+    Lot { first_column: 3, first_row: [3, none, -3, 3], more_rows: [[10, 4, 11, 12]] },
+  ]
 
-    // The answer is typed even after a refusal, where it must do nothing.
-    input.add(if is_confirmed { "y\n" } else { "n\n" })
-    if not is_allowed(window, proposed[test]) {
-      refusals += 1
-    } else if is_confirmed {
-      decisions[test] = "accepted"
-      in_force[test] = window
-    }
-  }
-
-  losses =
-    [0, 1, 2].map(test => passing(rows, test, at_spec[test]) - passing(rows, test, proposed[test]))
-  ranked = [0, 1, 2].sorted_by(test => -losses[test])
-  (specs, gauge, lot) = csv_files(tests, rows)
-  scenarios.run(
-    main.main,
-    autostart: false,
-    files: [("s", specs), ("g", gauge), ("l", lot)],
-    () => {
-      output = run_command("s g l", input: input).stdout
-      expect table_rows(output, "#", 3)
-        == [0, 1, 2].map(rank => "{rank + 1} T{ranked[rank]} {losses[ranked[rank]]}")
-      expect output.count("\nRefused: ") == refusals
-
-      decided = ranked.filter(test => decisions[test] != "").map(test => {
-        (lower, upper) = in_force[test]
-        "T{test} {decisions[test]} {written(lower, "none")} {written(upper, "none")} "
-      })
-
-      printed = table_rows(output, "Test  Decision", 6)
-      expect printed.size == decided.size
-      for at, start in decided { expect printed[at].starts_with(start) }
-
-      expect output.contains("({passing_all(rows, at_spec)}/{rows.size})\nTotal yield now")
-      expect output.contains("({passing_all(rows, in_force)}/{rows.size})\nTotal yield change")
-    },
-  )
+  expect_session(tests, lots, [
+    :accept(none, :y),
+    :aside(1),
+    :lower(:inside(-1), :y),
+    :upper(:exactly(9), :yeah),
+    :upper(:exactly(9), :yes),
+    :slip(:stray_yes),
+    :next,
+    :lower(:exactly(0), :y),
+    :show(0),
+    :upper(:inside(-1), :y),
+    :limits(:exactly(5), :exactly(4), :y),
+    :lower(:inside(1), :y),
+    :summary,
+    :next,
+    :upper(:inside(1), :y),
+    :show(0),
+    :accept(3, :no),
+    :accept(3, :y),
+    :list(1),
+    :reopen(2),
+    :next,
+    :slip(:vague_test),
+    :show(0),
+    :aside(2),
+    :show(0),
+    :list(none),
+  ])
 }
