@@ -133,6 +133,26 @@ test "at a terminal, Enter, no and Ctrl-C all decline" with scenarios {
   })
 }
 
+test "at a terminal, the question shows the limits, and only a yes answers it, once"
+    with scenarios {
+  with_tool(() => {
+    app = start_command(files, has_terminal: true)
+    press(
+      app,
+      "upper 7.5\r",
+      "Accept VOUT from 2 to 7.5 V, for a yield of 20.00% (-60.00 pts)? [y/N]",
+    )
+    press(app, "yeah\r{ctrl_c}", "[y/N] yeah^C\nNot accepted.\nVOUT>")
+
+    // The second y is typed ahead, as a held key would be.
+    press(app, "upper 7\ry\ry\r", "There's no command \"y\". Type help for the commands.\nIDD>")
+    app.type_text(ctrl_d)
+    expect app.wait_for_exit(1s) == 0
+    expect screen(app).contains("VOUT  accepted      2      7  V")
+    expect screen(app).contains("left at spec limits: 2 tests")
+  })
+}
+
 test "a terminal that can't edit lines still reads them" with scenarios {
   with_tool(() => {
     app = start_command("TERM=dumb {files}", has_terminal: true)

@@ -89,3 +89,26 @@ test "the summary can be seen before anything is decided" {
     Total yield change:  0.00 pts
     """
 }
+
+// Twelve tests, named T1 to T12, that all lose nothing.
+fn twelve_tests() -> Session {
+  specs = List.filled_by(12, at => spec_of("T{at + 1}", "0", "9", "1"))
+  Session(Review(study_of(specs, [List.filled(12, Text("5")).join(",")])))
+}
+
+test "the opening lists the ten costliest tests" {
+  opening = twelve_tests().opening()
+  expect opening.contains("\n10  T10 ") and not opening.contains("T11")
+  expect opening.contains("\n... and 2 more. Type list for all.\n\nT1: rank 1 of 12")
+}
+
+test "a vague name is answered with its best matches" {
+  var session = twelve_tests()
+  expect session.say("accept t") == "12 tests match \"t\": T1, T2, T3, T4, T5, T6, T7, T8, ..."
+}
+
+test "help has a line for each command" {
+  var session = start()
+  expect session.say("help").lines().map(line => Text(line.cut(' ').0)).join(" ")
+    == "accept lower upper limits aside reopen show next list summary help done"
+}

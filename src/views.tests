@@ -26,3 +26,13 @@ test "a test's card shows both sets of limits" {
       Not measured, so not counted as passing: 2 parts.
     """
 }
+
+// Sizes are just either side of each power of ten, where the number of places changes.
+test "one part more always prints as a different percentage" {
+  parts = Int(10).pow(each(1..=9)) + each(-1, 0, 1)
+  passing = each(0, parts / 3, parts / 2, parts - 1)
+  fewer = Yield { passing, parts }
+  more = Yield { passing: passing + 1, parts }
+  expect percent(fewer) != percent(more)
+  expect change(more, fewer) != change(more, more)
+}
