@@ -40,6 +40,11 @@ claim before Review.accept(_, test, limits) {
     and choice.limits == limits
 }
 
+// No line is carried out twice, which for `aside` would decide a second test.
+claim before Session.run(_, _) {
+  after Session.run(_, _) returned _ { Dialog.read_command called }
+}
+
 fn converse(edit session: Session, edit dialog: Dialog) {
   // No yes is lost: each is followed by an acceptance.
   claim after Dialog.confirm(_, _) returned true { Review.accept returned _ }
