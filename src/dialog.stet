@@ -57,12 +57,7 @@ pub fn Dialog.read_command(edit self, current_test: Str, test_names: [Text]) -> 
 
 // Anything but a yes is a no, including Ctrl-C.
 pub fn Dialog.confirm(self, question: Str) -> Bool {
-  claim if succeeds and result {
-    prompt.confirm(question, false) returned true
-      or (last Dialog.read_plain(_, shown) returned some(typed)
-        and shown.starts_with(question)
-        and typed.trim().lower_ascii() is "y" | "yes")
-  }
+  claim if succeeds { result == is_answered_yes(question) }
 
   if @editor is not none {
     return terminal.prompt(screen => with ScreenIo = screen {
@@ -72,6 +67,14 @@ pub fn Dialog.confirm(self, question: Str) -> Bool {
 
   answer = @read_plain("{question} [y/N] ") else return false
   answer.trim().lower_ascii() is "y" | "yes"
+}
+
+// This question was asked, by the editor or plainly, and the answer was y or yes.
+spec fn is_answered_yes(question: Str) -> Bool {
+  prompt.confirm(question, false) returned true
+    or (last Dialog.read_plain(_, shown) returned some(typed)
+      and shown.starts_with(question)
+      and typed.trim().lower_ascii() is "y" | "yes")
 }
 
 // A line from a file or a pipe is printed after its prompt, so the output reads as a transcript.
