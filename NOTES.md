@@ -18,8 +18,11 @@
 2. If I type a limit that's too wide, I'm told the allowed bound. One exactly on the bound is allowed.
 3. A yield is the count of measured parts within the limits, divided by the count of parts.
 4. The ranking has every test once, and never puts a test above one that loses more yield.
-5. No limit is accepted until I confirm it, and deciding one test never changes another.
-6. The total yield change counts a part once, however many tests reject it.
+5. No limit is accepted until I confirm it. A yes accepts the limits that I typed and was asked about,
+   for that test, once.
+6. Deciding one test never changes another. A refusal, a mistake or a command that only looks changes
+   no decision.
+7. The total yield change counts a part once, however many tests reject it.
 
 ## Other rules
 - A measurement that's exactly on a limit is within it.

@@ -56,19 +56,55 @@ load in about 3 seconds and 460 MB.
 
 ## What's proved
 
+The proofs start from the study as it was loaded and each command as it was parsed, and stop at the
+values that are handed over to be printed. They don't rule out a crash.
+
+Limits and yields:
+
 - No accepted lower limit is below the spec minimum plus the guardband, and no accepted upper limit
   is above the spec maximum minus it. So a part that's out of spec can't pass them, as long as the
   tester is off by no more than the guardband.
 - Limits are refused only if they break that rule or cross each other, and the bound that's worked
   out for the refusal is the allowed one.
 - A test's yield is the count of measured parts within the limits, out of the count of all parts.
-- The ranking has every test once, and never puts one above another that loses more yield. That loss
-  is the number of parts within the test's spec that its proposed limits reject.
 - The total yield counts each part once, and accepted limits never raise it.
-- Deciding one test changes no other, and limits are accepted only after a question is confirmed.
+
+The ranking and the walk:
+
+- The ranking has every test once, and never puts one above another that loses more yield. That loss
+  is the number of parts within the test's spec that its proposed limits reject. Tied tests keep the
+  order of the specs.
+- The session starts at the top. After `next`, `aside` or an acceptance it's at the nearest undecided
+  test down the ranking, going round from the top, if there's one left.
+
+Commands:
+
+- A command applies to the current test, or to the one that its TEST finds. A whole name, in any
+  case, never finds a test that's called something else. Which test a fragment finds is only tested.
+- `accept`, `lower`, `upper` and `limits` either refuse or ask about exactly the limits typed. A side
+  that `lower` or `upper` leaves out stays as accepted, or else as proposed.
+- No line changes the decisions of two tests. A refusal, a mistake, a question that's declined or a
+  command that only looks changes none.
+
+Confirmation:
+
+- Limits are accepted only after a yes to the latest question, and they're the test and the limits
+  that the latest line asked for and that the question was written from. That its wording shows them
+  correctly is only tested.
+- Each yes is followed by an acceptance, which the guardband never refuses, and no yes serves twice.
+- Without the line editor, a yes is y or yes in any case, and nothing else. With it, the editor's
+  own prompt reads the answer, and that's only tested.
 
 ## What's only tested
 
-Reading the files, numbers, commands and answers, applying a command to the right test, completion
-and history, and everything that's printed, including the rounding of percentages. Whole sessions are
-compared with a plain model, and keys are tried on a simulated terminal.
+Reading the files, numbers, commands and answers, matching fragments, completion and history, and
+everything that's printed, including which yield goes in which column and the rounding of percentages.
+
+Generated sessions, with four tests and up to three lots, are compared word for word with a plain
+model: the ranking, each card, refusal and question, the final table and the total. Keys are tried on
+a simulated terminal, and a script reviews 500 tests on 10,000 parts with the built program.
+
+## What's checked as it runs
+
+That each part has one cell for each test, and that indexes and sums are in range where that isn't
+proved. A bug there would stop the program, without the final table.
