@@ -18,6 +18,12 @@ test "test names are offered with the best match first" {
   expect lines("reopen ").size == sample.size
 }
 
+test "a capital in what's typed hides no test" {
+  expect complete(["VREF", "Vref_trim"], "accept Vref").candidates == ["VREF", "Vref_trim"]
+  expect complete(["ΔVth", "Δvth_min"], "show Δvth").candidates == ["ΔVth", "Δvth_min"]
+  expect lines("show Sleep") == ["show IDD_SLEEP"]
+}
+
 test "a fragment by itself completes to a show" { expect lines("slp") == ["show IDD_SLEEP"] }
 
 test "notes and numbers don't complete" { expect lines(each("aside id", "lower 3", "x y")) == [] }

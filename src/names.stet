@@ -44,6 +44,7 @@ expect find(sample, "FT") == :one(4)
 expect find(sample, "ft") is :several([_, _])
 expect find(sample, "id") == :several([1, 0])
 expect find(sample, "gain") == :nothing
+expect find(["IDD_SLEEP", "Idd_active"], "Idd") is :several([_, _])
 
 // A capital that isn't ASCII makes a fuzzy query match case, so whole names can't be found by one.
 expect find(["ΔVth_max", "ΔVth", "Δvth_min"], each("Δvth", "ΔVTH", "δvth")) == :one(1)
