@@ -34,8 +34,9 @@
   column in one of the lots. It also includes a lot that's empty or named twice, and a cell such as NaN.
 - Test names in the files have to match exactly, apart from spaces around them. The gauge study may
   list tests that have no spec.
-- A typed TEST is a whole name, in any case, or a fragment that matches just one test. Otherwise the
-  command does nothing, and the current test stays the same.
+- A typed TEST is a whole name, or a fragment that matches just one test. Otherwise the command does
+  nothing, and the current test stays the same. A fragment matches the names that have its letters in
+  order. Case only counts in choosing between whole names, such as fT and FT.
 - `lower` and `upper` leave the other limit as it was accepted, or else as proposed.
 - The open side of a one-sided spec may be given any limit, or `none`.
 - A lower limit may equal the upper one, but not be above it. If the guardband is more than half the

@@ -5,9 +5,11 @@ import extra/fuzzy
 // `several` has the best match first.
 pub type Found = one(Size) | several(List<Size>) | nothing
 
-// The positions of the names that have the fragment's letters in order, with the best match first.
+// The positions of the names that have the fragment's letters in order, in any case, with the best
+// match first.
 pub fn matching(names: [Text], fragment: Str) -> List<Size> {
-  fuzzy.query(fragment).best_match_indexes(names, names.size)
+  // A query that has a capital would match case.
+  fuzzy.query(unicode.lower_simple(fragment)).best_match_indexes(names, names.size)
 }
 
 // A whole name wins over the longer names that contain it. Otherwise this never guesses.
@@ -45,6 +47,4 @@ expect find(sample, "ft") is :several([_, _])
 expect find(sample, "id") == :several([1, 0])
 expect find(sample, "gain") == :nothing
 expect find(["IDD_SLEEP", "Idd_active"], "Idd") is :several([_, _])
-
-// A capital that isn't ASCII makes a fuzzy query match case, so whole names can't be found by one.
 expect find(["ΔVth_max", "ΔVth", "Δvth_min"], each("Δvth", "ΔVTH", "δvth")) == :one(1)
