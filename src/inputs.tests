@@ -38,6 +38,12 @@ test "measurements are matched to tests by their headings" {
     == study_of(two_specs(), ["5,2e-6", "7,", ","]).parts
 }
 
+test "columns that aren't read may share a heading" {
+  expect read_parts("A,Result,B,Result\n5,pass,2e-6,pass\n", two_specs())
+    == study_of(two_specs(), ["5,2e-6"]).parts
+  expect read_specs("test,min,Note,max,note\nA,1,,9,\n", gauge()) == [two_specs()[0]]
+}
+
 test "a bad gauge study is refused" {
   expect gauge_problem("A,1\nA,2") == "3: A is listed twice"
   expect gauge_problem("A,-1") == "2: repeatability is negative"
