@@ -72,6 +72,35 @@ test "a bad lot is refused" {
   expect lot_problem("A,B, B\n1,2,3") == "1: {csv.ErrorKind.duplicate_column.message()}"
 }
 
+// A column that no file needs. It goes in at `position`, which wraps round.
+data Extra { position: u8, heading: Heading, cell: Text }
+type Heading = Int where 0 <= it < 5
+
+const other_headings: List<Text> = ["", "Result", "result", " Result", "a"]
+
+fn with_extras(text: Str, extras: [Extra]) -> Text {
+  var out = csv.Writer.for_programs(',')
+  for at, line in text.lines() {
+    var cells = line.split(',').map(cell => Text(cell))
+    for extra in extras {
+      cell = if at == 0 { other_headings[extra.heading] } else { extra.cell }
+      cells.insert(Int(extra.position) % (cells.size + 1), cell)
+    }
+
+    out.write_row(cells)
+  }
+
+  out.take_text()
+}
+
+test "other columns change nothing that's read from any file" (extras: List<Extra>) {
+  expect read_guardbands(with_extras("test,repeatability\nA,0.5\nB,0\nUNUSED,1", extras)) == gauge()
+  expect read_specs(with_extras("test,min,max,unit\nA,1,9,\nB,,3e-6,", extras), gauge())
+    == two_specs()
+  expect read_parts(with_extras("A,B\n5,2e-6\n7,", extras), two_specs())
+    == study_of(two_specs(), ["5,2e-6", "7,"]).parts
+}
+
 // Changes one byte, or cuts the file there.
 test "a damaged file is read or refused, and never panics" (position: u16, new_byte: Ascii?) {
   var bytes = copy "test,min,max,repeatability,A,B\nA,-1.5,\"2e3\",0.1,1e-30,\n".bytes
