@@ -31,7 +31,8 @@
   cell empty is skipped.
 - Bad input stops the program before the review, with exit code 2. That includes a test that's listed
   twice, has no limits, has its min above its max, has a missing or negative repeatability, or has no
-  column in one of the lots. It also includes a lot that's empty or named twice, and a cell such as NaN.
+  column in one of the lots. It also includes a lot that's empty or named twice, a cell such as NaN,
+  and two columns with the same heading, unless they're among those that are ignored.
 - Test names in the files have to match exactly, apart from spaces around them. The gauge study may
   list tests that have no spec.
 - A typed TEST is a whole name, or a fragment that matches just one test. Otherwise the command does

@@ -7,6 +7,14 @@ import ./value { Figure, Value }
 // What's wrong with a file. `line` is none if no one line is at fault.
 pub data Invalid { line: Size? = none, message: Text }
 
+// A file that's being read a row at a time. `columns` has the positions of each heading.
+type Sheet {
+  reader: csv.Reader,
+  heading_line: Size,
+  headings: List<Text>,
+  columns: Map<Text, List<Size>>,
+}
+
 // Reads the columns test and repeatability, and returns each test's guardband.
 pub fn read_guardbands(text: Str) -> Map<Text, Guardband> {
   var guardbands = Map<Text, Guardband>()
@@ -38,7 +46,7 @@ pub fn read_specs(text: Str, guardbands: Map<Text, Guardband>) -> List<Spec> {
 
     guardband =
       guardbands.get(name) else fail invalid(row, "the gauge study has no repeatability for {name}")
-    unit = (row.get("unit") else "").trim()
+    unit = if optional_column(row, "unit") is some(column) { cell_at(row, column) } else { "" }
     specs.push(Spec { name, unit, min: minimum, max: maximum, guardband })
   })
 
@@ -62,16 +70,16 @@ pub fn read_parts(text: Str, specs: [Spec]) -> List<Part> {
   parts
 }
 
-fn measurement(row: csv.Reader, column: Size) -> Value? {
-  cell = row.row[column].trim()
+fn measurement(row: Sheet, column: Size) -> Value? {
+  cell = cell_at(row, column)
   if cell.is_empty() { return none }
   number = value.read_measurement(cell)
-    else fail invalid(row, "{row.names[column]} is \"{cell}\", which isn't a number")
+    else fail invalid(row, "{row.headings[column]} is \"{cell}\", which isn't a number")
   number
 }
 
-fn test_name(row: csv.Reader) -> Text {
-  name = row.row[find_column(row, "test")].trim()
+fn test_name(row: Sheet) -> Text {
+  name = cell_at(row, find_column(row, "test"))
   if name.is_empty() { fail invalid(row, "the test has no name") }
 
   // Such a name couldn't be typed at the prompt, or printed safely.
@@ -83,8 +91,8 @@ fn test_name(row: csv.Reader) -> Text {
 }
 
 // It's none for an empty cell.
-fn figure(row: csv.Reader, column: Str) -> Figure? {
-  cell = row.row[find_column(row, column)].trim()
+fn figure(row: Sheet, column: Str) -> Figure? {
+  cell = cell_at(row, find_column(row, column))
   if cell.is_empty() { return none }
   number = value.read_figure(cell)
     else fail invalid(row, "{column} is \"{cell}\", which isn't {value.figure_form}")
@@ -92,32 +100,45 @@ fn figure(row: csv.Reader, column: Str) -> Figure? {
 }
 
 // Goes through a file whose headings are fixed words, in any case.
-fn each_row(text: Str, columns: [Str], handle: fn(csv.Reader) fails Invalid) {
+fn each_row(text: Str, columns: [Str], handle: fn(Sheet) fails Invalid) {
   var row = open(text, name => name.trim().lower_ascii())
   for column in columns { _ = find_column(row, column) }
   while next_row(edit row) { handle(row) }
 }
 
-fn open(text: Str, rename: fn(Str) -> Text) -> csv.Reader {
-  var reader = csv.named_reader(text, ',') catch e { fail malformed(e) }
-  reader.rename_columns(rename) catch e { fail malformed(e) }
-  reader
+fn open(text: Str, rename: fn(Str) -> Text) -> Sheet {
+  var reader = csv.reader(text, ','), columns = Map<Text, List<Size>>()
+  _ = reader.next() catch e { fail malformed(e) }
+  headings = reader.row.map(cell => rename(cell))
+  for at, heading in headings { columns.get_or_insert(heading, []).push(at) }
+  Sheet { heading_line: reader.line, headings, columns, reader }
 }
 
 // Skips rows with nothing but commas, which is how a spreadsheet saves a blank row.
-fn next_row(edit reader: csv.Reader) -> Bool {
+fn next_row(edit sheet: Sheet) -> Bool {
   loop {
-    has_row = reader.next() catch e { fail malformed(e) }
-    if not has_row or reader.row.any(cell => not cell.is_blank()) { return has_row }
+    has_row = sheet.reader.next() catch e { fail malformed(e) }
+    if not has_row { return false }
+    if sheet.reader.row.all(cell => cell.is_blank()) { continue }
+    if sheet.reader.row.size == sheet.headings.size { return true }
+    fail invalid(sheet, "{csv.ErrorKind.wrong_cell_count.message()}")
   }
 }
 
-fn find_column(reader: csv.Reader, name: Str) -> Size {
-  reader.names.find_where(heading => heading == name)
-    else fail Invalid { message: "there's no column named {name}" }
+fn cell_at(row: Sheet, column: Size) -> Str { row.reader.row[column].trim() }
+
+fn find_column(sheet: Sheet, name: Str) -> Size {
+  optional_column(sheet, name) else fail Invalid { message: "there's no column named {name}" }
 }
 
-fn invalid(row: csv.Reader, message: Str) -> Invalid { Invalid { line: row.line, message } }
+// Only a column that's read needs a heading of its own.
+fn optional_column(sheet: Sheet, name: Str) -> Size? {
+  [only] = try sheet.columns.get(name)
+    else fail Invalid { line: sheet.heading_line, message: "two columns are named {name}" }
+  only
+}
+
+fn invalid(row: Sheet, message: Str) -> Invalid { Invalid { line: row.reader.line, message } }
 
 fn malformed(e: csv.ParseError) -> Invalid {
   Invalid { line: e.line, message: "{e.kind.message()}" }

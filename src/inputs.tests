@@ -69,7 +69,24 @@ test "a bad lot is refused" {
   expect lot_problem("A,B\n") == "there are no parts"
   expect lot_problem("A,B\n1,2\n1,nan") == "3: B is \"nan\", which isn't a number"
   expect lot_problem("A,B\n1,2\n1") == "3: {csv.ErrorKind.wrong_cell_count.message()}"
-  expect lot_problem("A,B, B\n1,2,3") == "1: {csv.ErrorKind.duplicate_column.message()}"
+  expect lot_problem("A,B, B\n1,2,3") == "1: two columns are named B"
+  expect lot_problem("A,B\n1,2,3") == "2: {csv.ErrorKind.wrong_cell_count.message()}"
+}
+
+test "a column that's read can't share its heading" {
+  column = each("test", "min", "max", "unit")
+  expect read_specs(
+    "\ntest,min,max,unit,{column.upper_ascii()}\nA,1,9,V,1\n",
+    gauge(),
+  ) fails Invalid { line: some(2), .. }
+  expect read_guardbands("test,repeatability,Repeatability\nA,1,2\n") fails Invalid {
+    line: some(1),
+    ..,
+  }
+}
+
+test "a blank row is skipped, however many cells it has" {
+  expect read_parts("A,B\n{each(" ", ",", ",,,")}\n5,\n", two_specs()).size == 1
 }
 
 // A column that no file needs. It goes in at `position`, which wraps round.
