@@ -7,6 +7,11 @@ import ./study { Part, Study }
 pub data Failed { message: Text }
 
 pub fn study(specs_file: Path, gauge_file: Path, lot_files: [Path]) -> Study {
+  // There may be thousands of lots, so each is looked up once and read once.
+  claim never uses files except [io.stat, io.read_text]
+  claim io.stat.calls.size <= lot_files.size
+  claim io.read_text.calls.size <= lot_files.size + 2
+
   guardbands = parse_file(gauge_file, text => inputs.read_guardbands(text))
   specs = parse_file(specs_file, text => inputs.read_specs(text, guardbands))
 
