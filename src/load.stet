@@ -6,6 +6,9 @@ import ./study { Part, Study }
 // The message names the file, and the line if there is one.
 pub data Failed { message: Text }
 
+// It's the same for every name of a file, and every link to it.
+data FileId { device: Int, inode: Int }
+
 pub fn study(specs_file: Path, gauge_file: Path, lot_files: [Path]) -> Study {
   // There may be thousands of lots, so each is looked up once and read once.
   claim never uses files except [io.stat, io.read_text]
@@ -15,9 +18,9 @@ pub fn study(specs_file: Path, gauge_file: Path, lot_files: [Path]) -> Study {
   guardbands = parse_file(gauge_file, text => inputs.read_guardbands(text))
   specs = parse_file(specs_file, text => inputs.read_specs(text, guardbands))
 
-  var parts = List<Part>()
-  for at, lot in lot_files {
-    refuse_repeat(lot, lot_files[..at])
+  var parts = List<Part>(), seen = Set<FileId>()
+  for lot in lot_files {
+    refuse_repeat(lot, edit seen)
     parts.append(parse_file(lot, text => inputs.read_parts(text, specs)))
   }
 
@@ -32,11 +35,11 @@ fn parse_file<T: Owned>(path: Path, parse: fn(Str) -> T fails inputs.Invalid) ->
   }
 }
 
-// Overlapping globs would otherwise count a lot's parts twice.
-fn refuse_repeat(lot: Path, earlier: [Path]) {
-  is_repeat = earlier.any(other => io.is_same_file(lot, other)) catch e {
-    fail Failed { message: "{e.unquoted()}" }
-  }
-
-  if is_repeat { fail Failed { message: "{lot}: this lot is named twice" } }
+// Overlapping globs would otherwise count a lot's parts twice. A missing lot fails when it's read.
+fn refuse_repeat(lot: Path, edit seen: Set<FileId>) {
+  found = io.stat(lot) catch e { fail Failed { message: "{e.unquoted()}" } }
+  stat = found else return
+  id = FileId { device: stat.device, inode: stat.inode }
+  if seen.has(id) { fail Failed { message: "{lot}: this lot is named twice" } }
+  seen.add(id)
 }
