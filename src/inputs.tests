@@ -33,6 +33,10 @@ test "specs are read as a spreadsheet saves them" {
   expect read_specs("test,min,max,unit\nA,1,9, mV\n", gauge())[0].unit == "mV"
 }
 
+test "a unit that's wrapped in its cell is read as one line" {
+  expect read_specs("test,min,max,unit\nA,1,9,\"mV\r\nrms\"\n", gauge())[0].unit == "mV rms"
+}
+
 test "measurements are matched to tests by their headings" {
   expect read_parts("part, B,A\n1,2e-6, 5\n2,,7\n,,\n3,,\n", two_specs())
     == study_of(two_specs(), ["5,2e-6", "7,", ","]).parts
