@@ -1,4 +1,6 @@
-import ./samples { three_tests }
+import csv
+import ./inputs
+import ./samples { study_of, three_tests }
 
 test "the ranking shows the yields at both sets of limits" {
   expect ranking(Review(three_tests()), 2) == """
@@ -35,4 +37,29 @@ test "one part more always prints as a different percentage" {
   more = Yield { passing: passing + 1, parts }
   expect percent(fewer) != percent(more)
   expect change(more, fewer) != change(more, more)
+}
+
+fn csv_text(headings: [Text], cells: [Text]) -> Text {
+  var out = csv.Writer.for_programs(',')
+  out.write_row(headings)
+  out.write_row(cells)
+  out.take_text()
+}
+
+test "no name or unit that's loaded splits a line" (name: Text, unit: Text) {
+  gauge_file = csv_text(["test", "repeatability"], [name, "1"])
+  specs_file = csv_text(["test", "min", "max", "unit"], [name, "0", "10", unit])
+  specs = inputs.read_specs(specs_file, inputs.read_guardbands(gauge_file)) catch e {
+    expect e.message is "the test has no name" | "the test's name has a control character"
+    return
+  }
+
+  proposed = specs[0].proposed()
+  var review = Review(study_of(specs, ["5"]))
+  review.accept(0, proposed)
+  expect question(review, 0, proposed).lines().size == 1
+  expect refusal(specs[0], :upper_too_wide(Value(9))).lines().size == 1
+  expect outcome(review, 0).lines().size == 1
+  expect card(review, 0).lines().size == 6
+  expect summary(review).lines().size == 5
 }
