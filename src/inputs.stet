@@ -46,8 +46,7 @@ pub fn read_specs(text: Str, guardbands: Map<Text, Guardband>) -> List<Spec> {
 
     guardband =
       guardbands.get(name) else fail invalid(row, "the gauge study has no repeatability for {name}")
-    unit = if optional_column(row, "unit") is some(column) { cell_at(row, column) } else { "" }
-    specs.push(Spec { name, unit, min: minimum, max: maximum, guardband })
+    specs.push(Spec { name, unit: unit(row), min: minimum, max: maximum, guardband })
   })
 
   if specs.is_empty() { fail Invalid { message: "there are no tests" } }
@@ -88,6 +87,12 @@ fn test_name(row: Sheet) -> Text {
   }
 
   name
+}
+
+// It's printed within a line, so a line break in its cell becomes a space.
+fn unit(row: Sheet) -> Text {
+  column = optional_column(row, "unit") else return ""
+  cell_at(row, column).words().list().join(" ")
 }
 
 // It's none for an empty cell.
