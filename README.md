@@ -57,7 +57,9 @@ load in about 3 seconds and 460 MB.
 ## What's proved
 
 The proofs start from the study as it was loaded and each command as it was parsed, and stop at the
-values that are handed over to be printed. They don't rule out a crash.
+values that are handed over to be printed. They don't rule out a crash. The loop around the commands
+is covered only as far as "Confirmation" says. So it's only tested that each line is carried out, that
+each question reaches you, and that decisions are kept between commands and after you say no.
 
 Limits and yields:
 
@@ -80,11 +82,11 @@ The ranking and the walk:
 Commands:
 
 - A command applies to the current test, or to the one that its TEST finds. A whole name, in any
-  case, never finds a test that's called something else. Which test a fragment finds is only tested.
+  case, never finds a test that's called something else. What a fragment or Tab finds is only tested.
 - `accept`, `lower`, `upper` and `limits` either refuse or ask about exactly the limits typed. A side
   that `lower` or `upper` leaves out stays as accepted, or else as proposed.
-- No line changes the decisions of two tests. A refusal, a mistake, a question that's declined or a
-  command that only looks changes none.
+- No line changes the decisions of two tests. A refusal, a mistake or a command that only looks
+  changes none.
 
 Confirmation:
 
@@ -102,7 +104,7 @@ everything that's printed, including which yield goes in which column and the ro
 
 Generated sessions, with four tests and up to three lots, are compared word for word with a plain
 model: the ranking, each card, refusal and question, the final table and the total. Keys are tried on
-a simulated terminal, and a script reviews 500 tests on 10,000 parts with the built program.
+a simulated terminal. Scripts give the built program 500 tests on 10,000 parts, and 10,000 lots.
 
 ## What's checked as it runs
 
