@@ -11,6 +11,18 @@
   among those within that test's limits, so all tests share one denominator. In the total, a part
   passes if it has a measurement and none of its measurements is outside its limits.
 - **Which limits does a test have if it's set aside or never decided?** It keeps its spec limits.
+- **Should a unit in the gauge study be checked against the spec's?** It's ignored, so a repeatability
+  of 1 mV on a spec in V is a guardband of 1 V, with no warning. A mismatch could be refused.
+- **Should a lot that looks wrong be refused?** A copy of a lot under another name counts again, rows
+  such as LSL, USL or Mean count as parts, and a file that's cut off inside its last number is read as
+  it stands. None gets a warning. Catching most of these would take a column of part ids.
+- **Should a repeatability with more than 21 decimal places be rounded up?** It's refused, so a figure
+  such as 3.45678901234567E-09 from a spreadsheet has to be rounded by hand.
+- **Should `aside` take a TEST, or ask before it replaces accepted limits?** It does neither, so
+  `aside VREF too noisy` sets the current test aside, with the note "VREF too noisy".
+- **Should decisions be saved as they're made?** They aren't. The final table is lost if the disk is
+  full, or if the program is terminated anywhere but at the line editor's prompt. A Ctrl-C at the very
+  moment that a prompt opens or closes ends the session, though with its table.
 
 ## Rules that must always hold
 1. No lower limit that I accept is below the spec minimum plus the guardband, and no upper limit is
