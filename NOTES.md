@@ -1,28 +1,7 @@
 # Notes
 
 ## Open questions
-- **Is the guardband the repeatability itself, or a multiple of it?** SPEC.md gives no factor, so
-  the figure in the gauge file is used as it stands. A floor that guards by three sigma has to put
-  three sigma in that file.
-- **Is a "good part" good on this test, or on every test?** It's taken as within this test's spec.
-  Otherwise ranking by good parts and ranking by the test's yield loss could disagree, and SPEC.md
-  asks for both. The total does look at every test.
-- **How does a part count on a test that didn't measure it?** It's in the count of parts, but not
-  among those within that test's limits, so all tests share one denominator. In the total, a part
-  passes if it has a measurement and none of its measurements is outside its limits.
-- **Which limits does a test have if it's set aside or never decided?** It keeps its spec limits.
-- **Should a unit in the gauge study be checked against the spec's?** It's ignored, so a repeatability
-  of 1 mV on a spec in V is a guardband of 1 V, with no warning. A mismatch could be refused.
-- **Should a lot that looks wrong be refused?** A copy of a lot under another name counts again, rows
-  such as LSL, USL or Mean count as parts, and a file that's cut off inside its last number is read as
-  it stands. None gets a warning. Catching most of these would take a column of part ids.
-- **Should a repeatability with more than 21 decimal places be rounded up?** It's refused, so a figure
-  such as 3.45678901234567E-09 from a spreadsheet has to be rounded by hand.
-- **Should `aside` take a TEST, or ask before it replaces accepted limits?** It does neither, so
-  `aside VREF too noisy` sets the current test aside, with the note "VREF too noisy".
-- **Should decisions be saved as they're made?** They aren't. The final table is lost if the disk is
-  full, or if the program is terminated anywhere but at the line editor's prompt. A Ctrl-C at the very
-  moment that a prompt opens or closes ends the session, though with its table.
+None.
 
 ## Rules that must always hold
 1. No lower limit that I accept is below the spec minimum plus the guardband, and no upper limit is
@@ -35,12 +14,23 @@
 6. Deciding one test never changes another. A refusal, a mistake or a command that only looks changes
    no decision.
 7. The total yield change counts a part once, however many tests reject it.
+8. A guardband is never smaller than the repeatability that the gauge study gives, and never comes
+   from a row whose unit contradicts the spec's.
+9. A refused `aside` changes no decision, and leaves me at the same test.
+10. Whenever I type limits that the guardband allows, I'm asked about them.
 
 ## Other rules
+- The guardband is the repeatability itself, and not a multiple of it. A floor that guards by three
+  sigma has to put three sigma in the gauge study.
+- A good part is one that's within this test's spec, whatever it does on the others.
+- A part that a test didn't measure is in the count of parts, but not among those within that test's
+  limits. In the total, a part passes if it has a measurement and none of its measurements is outside
+  its limits.
+- A test that's set aside or never decided keeps its spec limits.
 - A measurement that's exactly on a limit is within it.
 - Tests that lose the same yield keep the order of the specs file. Decisions don't change the ranking.
-- Each row of a lot is a part, so a retested part that has two rows counts twice. A row with every
-  cell empty is skipped.
+- Lots are taken as they stand, with no warning. A retested part that has two rows counts twice, and
+  a file that's cut off inside its last number is read as it is. A row with every cell empty is skipped.
 - Bad input stops the program before the review, with exit code 2. That includes a test that's listed
   twice, has no limits, has its min above its max, has a missing or negative repeatability, or has no
   column in one of the lots. It also includes a lot that's empty or named twice, a cell such as NaN,
@@ -56,7 +46,10 @@
   spec's width, no limits can be accepted, and the test is ranked as losing all of its good parts.
 - After a decision, the console goes to the next undecided test in the ranking, and back to the top
   after the last. A later decision on a test replaces the earlier one.
+- `aside` takes no TEST, and doesn't ask before it replaces the current test's accepted limits.
 - Only y or yes confirms. In piped input, the line after a question is always taken as its answer.
 - The final table lists the decided tests, and counts the others.
 - Percentages have two decimal places, or more if that's needed to show a single part.
-- If the program is terminated at the line editor's prompt, it still prints the final table.
+- Decisions aren't saved. If the program is terminated at the line editor's prompt, it still prints
+  the final table. The table is lost if it's terminated anywhere else, or if the disk is full. A Ctrl-C
+  at the very moment that a prompt opens or closes ends the session, though with its table.

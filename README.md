@@ -50,6 +50,9 @@ All are UTF-8 CSV with a heading row, and other columns are ignored. sample/ has
 | Gauge study | `test` and `repeatability`, in the test's unit. **That figure is the guardband** |
 | Each lot | One for each test, with a row for each part. An empty cell means that it wasn't measured |
 
+**Every row of a lot that isn't blank is a part.** So take out copied lots, and rows such as LSL, USL
+or Mean, before you load them. Nothing warns you if you don't.
+
 Numbers are exact decimals, such as `3.3` or `2.5e-6`. A limit or a repeatability can have 15 digits
 before the point and 21 after, and a measurement can have any number. Twenty million measurements
 load in about 3 seconds and 460 MB.
