@@ -1,6 +1,8 @@
 // These tests run the real main on a simulated machine.
 import extra/tui
-import server/scenarios { CommandResult, HostProcess, becomes_true, run_command, start_command }
+import server/scenarios {
+  CommandResult, HostProcess, becomes_true, run_command, start_command, write_file,
+}
 
 const files = "specs.csv gauge.csv a.csv b.csv"
 
@@ -45,6 +47,44 @@ test "bad input stops the program before the review" with scenarios {
     expect run_command("gauge.csv specs.csv a.csv")
       == refused("specs.csv: there's no column named repeatability")
     expect run_command("specs.csv gauge.csv").exit_code == 2
+  })
+}
+
+// Runs a session on a study of its own.
+fn run_on(specs: Str, gauge: Str, lot: Str, input: Str = "") -> CommandResult {
+  write_file("specs.csv", specs)
+  write_file("gauge.csv", gauge)
+  write_file("lot.csv", lot)
+  run_command("specs.csv gauge.csv lot.csv", input: input)
+}
+
+test "a gauge study in another unit is refused" with scenarios {
+  with_tool(() => {
+    expect run_on(
+      "test,min,max,unit\nILEAK,,100,nA\n",
+      "test,repeatability,unit\nILEAK,0.005,uA\n",
+      "part,ILEAK\n1,80\n2,97\n",
+    ) == refused("specs.csv, line 2: ILEAK is in \"nA\", but the gauge study has it in \"uA\"")
+    expect run_on(
+      "test,min,max,unit\nILEAK,,100,nA\nVOS,-5,5,mV\n",
+      "Test,Unit,Repeatability\nILEAK,nA,5\nVOS,MV,0.5\n",
+      "part,ILEAK,VOS\n1,80,0\n2,97,1\n",
+    ) == refused("specs.csv, line 3: VOS is in \"mV\", but the gauge study has it in \"MV\"")
+  })
+}
+
+test "a unit that only one file gives isn't compared" with scenarios {
+  with_tool(() => {
+    result = run_on(
+      "test,min,max,unit\nILEAK,,100,nA\nVOS,-5,5,mV\nGAIN,60,,\n",
+      "test,repeatability,unit\nILEAK,5, nA \nVOS,0.5,\nGAIN,1,dB\nOLD,3,Hz\n",
+      "part,ILEAK,VOS,GAIN\n1,80,0,70\n2,97,1,70\n3,96,4.6,70\n4,95,-4.5,61\n",
+      "accept\ny\nshow GAIN\n",
+    )
+    expect result.exit_code == 0
+    expect result.stdout.contains("\nAccepted ILEAK up to 95 nA.\n")
+    expect result.stdout.contains("\nVOS: rank 2 of 3, guardband 0.5 mV\n")
+    expect result.stdout.contains("\nGAIN: rank 3 of 3, guardband 1\n")
   })
 }
 
