@@ -122,6 +122,60 @@ test "other columns change nothing that's read from any file" (extras: List<Extr
     == study_of(two_specs(), ["5,2e-6", "7,"]).parts
 }
 
+// The cells in each list are one unit, however it's spaced. The first list gives no unit.
+const unit_cells: List<List<Text>> = [
+  ["", " "],
+  ["V", " V "],
+  ["mV"],
+  ["MV"],
+  ["m V"],
+  ["mV rms", "mV  rms", "mV\r\nrms"],
+  ["uA"],
+  ["\u{b5}A"],
+]
+
+type Unit = Int where 0 <= it < 8
+
+// A test's row in the gauge study, and in the specs if it has a `spec_unit`.
+data Gauged { gauge_unit: Unit, spec_unit: Unit?, spacing: u8 }
+
+fn unit_cell(unit: Unit, spacing: Int) -> Text { unit_cells[unit][spacing % unit_cells[unit].size] }
+
+test "a study loads only if its units agree, with each guardband from its own row" (
+  first: Gauged,
+  others: List<Gauged>,
+) {
+  heading = each("unit", "UNIT", " Unit", "remark")
+  tests = [Gauged { ..first, spec_unit: first.spec_unit else 0 }] + others
+  var gauge_file = csv.Writer.for_programs(','), specs_file = csv.Writer.for_programs(',')
+  gauge_file.write_row(["test", heading, "repeatability"])
+  specs_file.write_row(["test", "min", "max", "unit"])
+  var expected = List<Spec>(), clashes = List<List<Text>>()
+  for at, test in tests {
+    gauge_file.write_row(["T{at}", unit_cell(test.gauge_unit, test.spacing), "{at}"])
+    spec_unit = test.spec_unit else continue
+    specs_file.write_row(["T{at}", "0", "9", unit_cell(spec_unit, Int(test.spacing) + 1)])
+    expected.push(Spec { ..spec_of("T{at}", "0", "9", "{at}"), unit: unit_cell(spec_unit, 0) })
+    if heading != "remark"
+        and spec_unit > 0
+        and test.gauge_unit > 0
+        and spec_unit != test.gauge_unit {
+      clashes.push([
+        "T{at} ",
+        "\"{unit_cell(spec_unit, 0)}\"",
+        "\"{unit_cell(test.gauge_unit, 0)}\"",
+      ])
+    }
+  }
+
+  specs = read_specs(specs_file.take_text(), read_guardbands(gauge_file.take_text())) catch e {
+    expect clashes.first() is some(named) and named.all(word => e.message.contains(word))
+    return
+  }
+
+  expect clashes == [] and specs == expected
+}
+
 // Changes one byte, or cuts the file there.
 test "a damaged file is read or refused, and never panics" (position: u16, new_byte: Ascii?) {
   var bytes = copy "test,min,max,repeatability,A,B\nA,-1.5,\"2e3\",0.1,1e-30,\n".bytes
