@@ -36,7 +36,9 @@ None.
   column in one of the lots. It also includes a lot that's empty or named twice, a cell such as NaN,
   and two columns with the same heading, unless they're among those that are ignored.
 - Test names in the files have to match exactly, apart from spaces around them. The gauge study may
-  list tests that have no spec.
+  list tests that have no spec, and their units aren't compared with anything.
+- In a unit, in either file, spaces at the ends are dropped, and a run of spaces or line breaks is
+  one space.
 - A typed TEST is a whole name, or a fragment that matches just one test. Otherwise the command does
   nothing, and the current test stays the same. A fragment matches the names that have its letters in
   order. Case only counts in choosing between whole names, such as fT and FT.

@@ -47,8 +47,12 @@ All are UTF-8 CSV with a heading row, and other columns are ignored. sample/ has
 | File | Columns |
 |-|-|
 | Specs | `test`, `min`, `max`, and optionally `unit`. Leave `min` or `max` empty for a one-sided spec |
-| Gauge study | `test` and `repeatability`, in the test's unit. **That figure is the guardband** |
+| Gauge study | `test`, `repeatability`, and optionally `unit`. **The repeatability is the guardband**, in the spec's unit |
 | Each lot | One for each test, with a row for each part. An empty cell means that it wasn't measured |
+
+Units aren't converted. If both files give a test a unit, the two must be the same text, or the
+program stops with exit code 2. Case counts, so `mV`, `MV` and `V` all differ. If either file leaves
+the unit out, nothing is compared.
 
 **Every row of a lot that isn't blank is a part.** So take out copied lots, and rows such as LSL, USL
 or Mean, before you load them. Nothing warns you if you don't.

@@ -7,6 +7,9 @@ import ./value { Figure, Value }
 // What's wrong with a file. `line` is none if no one line is at fault.
 pub data Invalid { line: Size? = none, message: Text }
 
+// One test's row in the gauge study. `unit` is empty if the row gives none.
+pub data GaugeRow { guardband: Guardband, unit: Text }
+
 // A file that's being read a row at a time. `columns` has the positions of each heading.
 type Sheet {
   reader: csv.Reader,
@@ -15,22 +18,31 @@ type Sheet {
   columns: Map<Text, List<Size>>,
 }
 
-// Reads the columns test and repeatability, and returns each test's guardband.
-pub fn read_guardbands(text: Str) -> Map<Text, Guardband> {
-  var guardbands = Map<Text, Guardband>()
+// Reads the columns test and repeatability, and unit if there is one.
+pub fn read_guardbands(text: Str) -> Map<Text, GaugeRow> {
+  var guardbands = Map<Text, GaugeRow>()
   each_row(text, ["test", "repeatability"], row => {
     name = test_name(row)
     if guardbands.has(name) { fail invalid(row, "{name} is listed twice") }
     repeatability = figure(row, "repeatability") else fail invalid(row, "repeatability is empty")
-    guardbands[name] =
-      Guardband.of(repeatability) else fail invalid(row, "repeatability is negative")
+    guardband = Guardband.of(repeatability) else fail invalid(row, "repeatability is negative")
+    guardbands[name] = GaugeRow { guardband, unit: unit(row) }
   })
 
   guardbands
 }
 
 // Reads the columns test, min and max, and unit if there is one.
-pub fn read_specs(text: Str, guardbands: Map<Text, Guardband>) -> List<Spec> {
+pub fn read_specs(text: Str, guardbands: Map<Text, GaugeRow>) -> List<Spec> {
+  // Each guardband comes from its test's own row, and never from one in another unit.
+  claim if succeeds {
+    not result.is_empty() and every target in result {
+      guardbands.get(target.name) is some(gauged)
+        and target.guardband == gauged.guardband
+        and (target.unit == gauged.unit or target.unit == "" or gauged.unit == "")
+    }
+  }
+
   var specs = List<Spec>(), names = Set<Text>()
   each_row(text, ["test", "min", "max"], row => {
     name = test_name(row)
@@ -44,9 +56,23 @@ pub fn read_specs(text: Str, guardbands: Map<Text, Guardband>) -> List<Spec> {
       fail invalid(row, "the min of {name} is above its max")
     }
 
-    guardband =
+    gauged =
       guardbands.get(name) else fail invalid(row, "the gauge study has no repeatability for {name}")
-    specs.push(Spec { name, unit: unit(row), min: minimum, max: maximum, guardband })
+    spec_unit = unit(row)
+    if not spec_unit.is_empty() and not gauged.unit.is_empty() and spec_unit != gauged.unit {
+      fail invalid(
+        row,
+        "{name} is in \"{spec_unit}\", but the gauge study has it in \"{gauged.unit}\"",
+      )
+    }
+
+    specs.push(Spec {
+      name,
+      unit: spec_unit,
+      min: minimum,
+      max: maximum,
+      guardband: gauged.guardband,
+    })
   })
 
   if specs.is_empty() { fail Invalid { message: "there are no tests" } }

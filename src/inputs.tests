@@ -1,6 +1,6 @@
 import ./samples { spec_of, study_of }
 
-fn gauge() -> Map<Text, Guardband> {
+fn gauge() -> Map<Text, GaugeRow> {
   read_guardbands("test,repeatability\nA,0.5\nB,0\nUNUSED,1\n")
 }
 
@@ -83,10 +83,9 @@ test "a column that's read can't share its heading" {
     "\ntest,min,max,unit,{column.upper_ascii()}\nA,1,9,V,1\n",
     gauge(),
   ) fails Invalid { line: some(2), .. }
-  expect read_guardbands("test,repeatability,Repeatability\nA,1,2\n") fails Invalid {
-    line: some(1),
-    ..,
-  }
+  expect read_guardbands(
+    "test,repeatability,unit,{each("Repeatability", "Unit")}\nA,1,V,2\n"
+  ) fails Invalid { line: some(1), .. }
 }
 
 test "a blank row is skipped, however many cells it has" {

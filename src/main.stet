@@ -11,7 +11,7 @@ import ./views
 // Reviews guardbanded test limits, starting with the tests that lose the most yield.
 data Options {
   specs: cli.File,  // CSV with the columns test, min, max and optionally unit
-  gauge: cli.File,  // CSV with the columns test and repeatability
+  gauge: cli.File,  // CSV with the columns test, repeatability and optionally unit
   lots: Lots,       // CSV with a row for each part and a column for each test
 }
 
