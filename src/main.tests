@@ -88,6 +88,37 @@ test "a unit that only one file gives isn't compared" with scenarios {
   })
 }
 
+test "a long repeatability is rounded up, and that's the guardband everywhere" with scenarios {
+  with_tool(() => {
+    result = run_on(
+      "test,min,max,unit\nILEAK,-1e-7,1e-7,A\nIOFF,,1e-9,A\n",
+      "test,repeatability\nILEAK,3.45678901234567E-09\nIOFF,1e-30\n",
+      "part,ILEAK,IOFF\n1,8e-8,0\n2,9.7e-8,0\n3,9.6543210987654e-8,1e-9\n4,-9.6543210987655e-8,0\n",
+      "upper 9.6543210987655e-8\naccept\ny\nupper 1e-9\n",
+    )
+    expect result.stderr == "" and result.exit_code == 0
+
+    bound = "0.000000096543210987654"
+    output = result.stdout
+    expect output.contains("ILEAK: rank 1 of 2, guardband 0.000000003456789012346 A\n")
+    expect output.contains("the upper limit of ILEAK must be at most {bound} A,")
+    expect output.contains("Accept ILEAK from -{bound} to {bound} A, for a yield of 50.00% ")
+    expect output.contains("IOFF: rank 2 of 2, guardband 0.000000000000000000001 A\n")
+    expect output.contains("the upper limit of IOFF must be at most 0.000000000999999999999 A,")
+    expect output.ends_with("Total yield change:  -50.00 pts\n")
+  })
+}
+
+test "a negative repeatability is refused, however small" with scenarios {
+  with_tool(() => {
+    expect run_on(
+      "test,min,max,unit\nIOFF,,1e-9,A\n",
+      "test,repeatability\nIOFF,-1e-30\n",
+      "part,IOFF\n1,0\n",
+    ) == refused("gauge.csv, line 2: repeatability is negative")
+  })
+}
+
 test "piped commands are printed after their prompts" with scenarios {
   with_tool(() => {
     output = run_command(files, input: "\nshow \u{1b}[2J\nnext\ndone\nhelp\n").stdout
