@@ -1,3 +1,4 @@
+import decimal
 import ./samples { spec_of, study_of }
 
 fn gauge() -> Map<Text, GaugeRow> {
@@ -173,6 +174,41 @@ test "a study loads only if its units agree, with each guardband from its own ro
   }
 
   expect clashes == [] and specs == expected
+}
+
+fn exact(text: Str) -> decimal.Unbounded { decimal.Unbounded.read(text) else panic("not a number") }
+
+const largest_figure = "999999999999999.999999999999999999999"
+
+// The guardband is the smallest figure of 21 places that isn't below the repeatability. The study
+// is refused only if there's no such figure, or the repeatability is negative.
+fn expect_rounded_up(cell: Str) {
+  repeatability = exact(cell)
+  is_usable =
+    repeatability.compare(exact("0")) >= 0 and repeatability.compare(exact(largest_figure)) <= 0
+  expect (gauge_problem("A,{cell}") == "none") == is_usable
+  if not is_usable { return }
+
+  guardbands = read_guardbands("test,repeatability\nA,{cell}\n")
+  guardband = read_specs("test,min,max\nA,1,9\n", guardbands)[0].guardband
+  expect exact(guardband.text()).compare(repeatability) >= 0
+  expect exact((guardband - samples.figure("1e-21")).text()).compare(repeatability) < 0
+  expect value.read_figure(guardband.text()) == guardband
+}
+
+type Exponent = Int where -60 <= it <= 16
+
+test "any repeatability is rounded up to 21 places" (
+  whole: Int,
+  fraction: u64,
+  exponent: Exponent,
+) {
+  expect_rounded_up("{whole}.{fraction}E{exponent}")
+}
+
+test "a repeatability at either end of the range is rounded up or refused" {
+  start = each("0.000000000000000000000", "999999999999999.999999999999999999998", largest_figure)
+  expect_rounded_up(each("", "-") + start + each("", "0", "1", "5", "9", "000000000000000000001"))
 }
 
 // Changes one byte, or cuts the file there.
