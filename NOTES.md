@@ -22,6 +22,8 @@ None.
 ## Other rules
 - The guardband is the repeatability itself, and not a multiple of it. A floor that guards by three
   sigma has to put three sigma in the gauge study.
+- A repeatability that has been rounded up is the guardband everywhere, including on the card. A
+  negative one is refused, however small.
 - A good part is one that's within this test's spec, whatever it does on the others.
 - A part that a test didn't measure is in the count of parts, but not among those within that test's
   limits. In the total, a part passes if it has a measurement and none of its measurements is outside

@@ -57,9 +57,10 @@ the unit out, nothing is compared.
 **Every row of a lot that isn't blank is a part.** So take out copied lots, and rows such as LSL, USL
 or Mean, before you load them. Nothing warns you if you don't.
 
-Numbers are exact decimals, such as `3.3` or `2.5e-6`. A limit or a repeatability can have 15 digits
-before the point and 21 after, and a measurement can have any number. Twenty million measurements
-load in about 3 seconds and 460 MB.
+Numbers are exact decimals, such as `3.3` or `2.5e-6`. A limit can have 15 digits before the point
+and 21 after, and is never rounded. A repeatability with more places is rounded up to 21, and can then
+have 15 digits before the point. A measurement can have any number of digits. Twenty million
+measurements load in about 3 seconds and 460 MB.
 
 ## What's proved
 

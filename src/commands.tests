@@ -24,6 +24,7 @@ test "other lines are mistakes" {
 test "limits are exact numbers, or none" {
   expect parse("limits -1.5e-3 none") == :limits(figure("-0.0015"), none)
   expect mistake("upper 3V") == "\"3V\" isn't {value.figure_form}."
+  expect mistake("lower 1e-22") == "\"1e-22\" isn't {value.figure_form}."
   expect mistake(each("lower", "lower 3 mV")) == "Usage: lower LIMIT"
   expect mistake(each("limits 1", "limits 1 2 3")) == "Usage: limits LOWER UPPER"
 }

@@ -24,9 +24,7 @@ pub fn read_guardbands(text: Str) -> Map<Text, GaugeRow> {
   each_row(text, ["test", "repeatability"], row => {
     name = test_name(row)
     if guardbands.has(name) { fail invalid(row, "{name} is listed twice") }
-    repeatability = figure(row, "repeatability") else fail invalid(row, "repeatability is empty")
-    guardband = Guardband.of(repeatability) else fail invalid(row, "repeatability is negative")
-    guardbands[name] = GaugeRow { guardband, unit: unit(row) }
+    guardbands[name] = GaugeRow { guardband: guardband(row), unit: unit(row) }
   })
 
   guardbands
@@ -101,6 +99,19 @@ fn measurement(row: Sheet, column: Size) -> Value? {
   number = value.read_measurement(cell)
     else fail invalid(row, "{row.headings[column]} is \"{cell}\", which isn't a number")
   number
+}
+
+fn guardband(row: Sheet) -> Guardband {
+  cell = cell_at(row, find_column(row, "repeatability"))
+  if cell.is_empty() { fail invalid(row, "repeatability is empty") }
+
+  // This comes before the rounding, which takes a tiny negative number to 0.
+  repeatability = value.read_measurement(cell)
+  if repeatability is some(number) and number < 0 { fail invalid(row, "repeatability is negative") }
+
+  rounded = repeatability?.rounded_up()
+    else fail invalid(row, "repeatability is \"{cell}\", which isn't {value.rounded_form}")
+  Guardband(rounded)
 }
 
 fn test_name(row: Sheet) -> Text {

@@ -53,7 +53,8 @@ test "a bad gauge study is refused" {
   expect gauge_problem("A,1\nA,2") == "3: A is listed twice"
   expect gauge_problem("A,-1") == "2: repeatability is negative"
   expect gauge_problem("A,") == "2: repeatability is empty"
-  expect gauge_problem("A,5%") == "2: repeatability is \"5%\", which isn't {value.figure_form}"
+  expect gauge_problem("A,5%") == "2: repeatability is \"5%\", which isn't {value.rounded_form}"
+  expect gauge_problem("A,1e15") == "2: repeatability is \"1e15\", which isn't {value.rounded_form}"
   expect read_guardbands("test,sigma\n") fails Invalid { line: none, .. }
 }
 
@@ -65,6 +66,8 @@ test "bad specs are refused" {
   expect spec_problem("A,1,2\nA,1,2") == "3: A is listed twice"
   expect spec_problem("A,,") == "2: A has no min and no max"
   expect spec_problem("A,2,1") == "2: the min of A is above its max"
+  expect spec_problem("A,1e-22,1") == "2: min is \"1e-22\", which isn't {value.figure_form}"
+  expect spec_problem("A,0,1e-22") == "2: max is \"1e-22\", which isn't {value.figure_form}"
   expect spec_problem("C,1,2") == "2: the gauge study has no repeatability for C"
 }
 

@@ -10,11 +10,11 @@ const figure_end: i128 = 10_000_000_000_000_000_000_000_000_000_000_000_000  // 
 // uses to mark a number that lies between two Figures.
 pub type Value = distinct i128
 
-// A number that's given exactly: a spec limit, a repeatability or a typed limit. The sum of two
-// always fits in a Value.
+// A spec limit, a guardband or a typed limit. The sum of two always fits in a Value.
 pub type Figure = Value where -Value(figure_end) < it < Value(figure_end)
 
 pub const figure_form = "a number with at most 15 digits before the point and 21 after"
+pub const rounded_form = "a number with at most 15 digits before the point, once rounded"
 
 // Reads a number such as -1.25 or 3e-9. It's none if that would take rounding.
 pub fn read_figure(text: Str) -> Figure? {
@@ -31,6 +31,17 @@ pub fn read_measurement(text: Str) -> Value? {
   (digits, scale) = written.significant()
   units = magnitude(digits, scale)
   Value(if written.is_negative { -units } else { units })
+}
+
+// The smallest number of 21 places that isn't below this one. It's none if that isn't a Figure.
+pub fn Value.rounded_up(self) -> Figure? {
+  claim (result is not none) == (-figure_end < i128(self) <= figure_end - 10)
+  claim if result is some(rounded) {
+    self <= rounded < self + Value(10) and i128(rounded) % 10 == 0
+  }
+
+  units = i128(try Figure.of(self))
+  Figure.of(Value(units + (-units).floor_mod(10)))
 }
 
 // `digits` has no zero at either end, and its last digit stands for 10 to the power of `scale`.
