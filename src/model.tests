@@ -28,7 +28,7 @@ type Action =
   | lower(Limit, Answer)
   | upper(Limit, Answer)
   | limits(Limit, Limit, Answer)
-  | aside(note: Small)
+  | aside(first_word: Which?, note: Small)
   | reopen(Which?)
   | show(Which?)
   | next
@@ -51,7 +51,7 @@ table Slip     | typed: Str   | reply: Str {
   no_note      | "aside"      | "Usage: aside NOTE"
 }
 
-type Verdict = undecided | accepted(Window) | set_aside(note: Int)
+type Verdict = undecided | accepted(Window) | set_aside(note: Text)
 
 // `input` is what has been typed so far, and `transcript` is what should have been printed.
 type Model {
@@ -207,7 +207,7 @@ fn Model.card(self, test: Int) -> Text {
     text.add("\nThe guardband leaves no room between the limits, so none can be accepted.")
   }
 
-  if @verdicts[test] is :set_aside(note) { text.add("\nSet aside: note {note}") }
+  if @verdicts[test] is :set_aside(note) { text.add("\nSet aside: {note}") }
   text
 }
 
@@ -222,7 +222,7 @@ fn Model.summary(self) -> Text {
     now = @in_force(test)
     text.add("T{test} {@verdicts[test].word()} {both_sides(now)} {@tests[test].unit()} ")
     text.add("{@yield_at(test, @at_spec(test))} {@yield_at(test, now)} {@change_at(test, now)}")
-    text.add(if @verdicts[test] is :set_aside(note) { " note {note}\n" } else { "\n" })
+    text.add(if @verdicts[test] is :set_aside(note) { " {note}\n" } else { "\n" })
   }
 
   if decided.size < test_count {
@@ -336,8 +336,15 @@ fn Model.act(edit self, action: Action) {
       @enter("limits {both_sides(window)}")
       @offer(@current, window, answer)
     }
-    :aside(note) => {
-      @enter("aside note {note}")
+    :aside(named, number) => {
+      note = if named is some(test) { "t{test} note {number}" } else { "note {number} on T0" }
+      @enter("aside {note}")
+      if named is some(test) and test != @current {
+        return @print(
+          "The note starts with another test's name. Show that test first, or reword the note."
+        )
+      }
+
       @verdicts[@current] = :set_aside(note)
       @print("Set T{@current} aside. It keeps its spec limits.")
       @walk_on()
@@ -444,7 +451,7 @@ test "a long session matches the model" with scenarios {
 
   expect_session(tests, lots, [
     :accept(none, :y),
-    :aside(1),
+    :aside(none, 1),
     :lower(:inside(-1), :y),
     :upper(:exactly(9), :yeah),
     :upper(:exactly(9), :yes),
@@ -466,7 +473,8 @@ test "a long session matches the model" with scenarios {
     :next,
     :slip(:vague_test),
     :show(0),
-    :aside(2),
+    :aside(3, 2),
+    :aside(0, 2),
     :show(0),
     :list(none),
   ])

@@ -112,3 +112,45 @@ test "help has a line for each command" {
   expect session.say("help").lines().map(line => Text(line.cut(' ').0)).join(" ")
     == "accept lower upper limits aside reopen show next list summary help done"
 }
+
+// The ways to write one word. The first word starts the second, and the Kelvin sign takes three
+// bytes where k takes one.
+const spellings: List<List<Text>> = [["v", "V"], ["vδ", "VΔ"], ["k", "K", "\u{212a}"]]
+
+type Word = Int where 0 <= it < 3
+type Words = List<Word> where 1 <= it.size <= 3
+
+// `style` chooses the case of the words, and the spaces between them.
+data Phrase { words: Words, style: u8 }
+
+fn Phrase.written(self) -> Text {
+  @words
+    .map(word => spellings[word][Int(@style) / 2 % spellings[word].size])
+    .join(if @style % 2 == 0 { " " } else { "  " })
+}
+
+test "aside never decides this test if the note is about another, and otherwise does" (
+  own_name: Phrase,
+  other_names: List<Phrase>,
+  note: Phrase,
+) {
+  phrases = [own_name] + other_names.filter(name => name.written() != own_name.written())
+  specs = phrases.map(name => spec_of(name.written(), "0", "9", "1"))
+  var session = Session(Review(study_of(specs, [specs.map(_ => "5").join(",")])))
+  _ = session.confirm("accept")
+  _ = session.say("show {own_name.written()}")
+  before = session
+
+  reply = session.say("aside {note.written()}")
+  longest = phrases
+    .filter(name => note.words.first_items(name.words.size) == name.words)
+    .max_by(name => name.words.size)
+  if longest is some(name) and name.words != own_name.words {
+    expect reply
+      == "The note starts with another test's name. Show that test first, or reword the note."
+    expect session == before
+  } else {
+    expect session.review.decisions[0] == :set_aside(note.written().replace("  ", " "))
+    expect session.review.decisions[1..] == before.review.decisions[1..]
+  }
+}
