@@ -50,7 +50,8 @@ None.
   spec's width, no limits can be accepted, and the test is ranked as losing all of its good parts.
 - After a decision, the console goes to the next undecided test in the ranking, and back to the top
   after the last. A later decision on a test replaces the earlier one.
-- `aside` takes no TEST, and doesn't ask before it replaces the current test's accepted limits.
+- `aside` takes no TEST, and doesn't ask before it replaces the current test's accepted limits. Only a
+  whole name at the start of its note refuses it, so `aside VREF: noisy` sets the current test aside.
 - Only y or yes confirms. In piped input, the line after a question is always taken as its answer.
 - The final table lists the decided tests, and counts the others.
 - Percentages have two decimal places, or more if that's needed to show a single part.

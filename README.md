@@ -26,11 +26,17 @@ It lists the ten costliest tests, and starts at the first:
 |-|-|
 | `accept [TEST]` | Accepts the proposed limits |
 | `lower LIMIT`, `upper LIMIT`, `limits LOWER UPPER` | Accepts different limits |
-| `aside NOTE` | Sets the test aside, at its spec limits |
+| `aside NOTE` | Sets the current test aside, at its spec limits |
 | `reopen [TEST]` | Takes back a decision |
 | `show [TEST]`, `next` | Goes to a test, or to the next undecided one |
 | `list [COUNT]`, `summary`, `help` | Prints the ranking, the decisions so far, or the commands |
 | `done`, or Ctrl-D | Ends the session, and prints the summary |
+
+`aside` takes no TEST, and replaces any accepted limits without asking. So it's refused, and nothing
+changes, if the note starts with another test's name: `show` that test first, or reword the note. The
+name that counts is the longest whole one that the note starts with, in any case, followed by a space
+or the note's end. A run of spaces counts as one. If there's no such name, or the current test's name
+matches at that length, the current test is set aside.
 
 Tab completes commands and test names, so `slp` and Tab gives `show IDD_SLEEP`. Up and Ctrl-R recall
 this session's commands, and Ctrl-C drops the line or the question.

@@ -37,6 +37,21 @@ pub fn find(names: [Text], fragment: Str) -> Found {
   }
 }
 
+// True if the note starts with a whole name, and the longest such name is longer than any match of
+// `own_name`. So of two names that differ only in case or spacing, either may start its own note.
+pub fn starts_with_other(names: [Text], own_name: Str, note: Str) -> Bool {
+  words = note.words().list()
+  own_length = leading_words(own_name, words)
+  names.any(name => leading_words(name, words) > own_length)
+}
+
+// How many words the name has, if the note starts with them all, in any case. Otherwise it's 0.
+fn leading_words(name: Str, note: [Str]) -> Size {
+  words = name.words().list()
+  start = note.first_items(words.size)
+  if unicode.equals_no_case(words.join(" "), start.join(" ")) { words.size } else { 0 }
+}
+
 const sample: List<Text> = ["IDD_SLEEP", "IDD", "Vout 3.3", "fT", "FT"]
 
 expect find(sample, each("IDD", "idd", "Idd")) == :one(1)
@@ -48,3 +63,7 @@ expect find(sample, "id") == :several([1, 0])
 expect find(sample, "gain") == :nothing
 expect find(["IDD_SLEEP", "Idd_active"], "Idd") is :several([_, _])
 expect find(["ΔVth_max", "ΔVth", "Δvth_min"], each("Δvth", "ΔVTH", "δvth")) == :one(1)
+
+expect starts_with_other(sample, "IDD", each("idd_sleep", "vout  3.3 drifts", "ft is low"))
+expect not starts_with_other(sample, "IDD", each("idd", "Vout 3.35", "Vout", "fT, too", "see fT"))
+expect not starts_with_other(sample, "fT", "FT is low")

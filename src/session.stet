@@ -87,6 +87,12 @@ fn Session.carry_out(edit self, command: Command) -> Reply {
     :upper(upper) => @offer(@current, Limits { ..@starting_limits(), upper })
     :limits(lower, upper) => @offer(@current, Limits { lower, upper })
     :aside(note) => {
+      if names.starts_with_other(@test_names, @current_name(), note) {
+        fail Mistake {
+          message: "The note starts with another test's name. Show that test first, or reword the note.",
+        }
+      }
+
       @review.set_aside(@current, note)
       :say(@move_on_from(@current))
     }

@@ -9,6 +9,8 @@ pub spec fn Session.has_carried_out(self, before: Session, command: Command, rep
   match command {
     :accept(_) | :lower(_) | :upper(_) | :limits(_, _) =>
       self == before and before.asks_or_refuses(test, before.typed_limits(test, command), reply)
+    :aside(note) if names.starts_with_other(before.test_names, before.current_name(), note) =>
+      reply is :say(_) and self == before
     :aside(note) => reply is :say(_)
       and @review.is_only_change(before.review, test, :set_aside(note))
       and @has_moved_on_from(test)
