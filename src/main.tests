@@ -141,6 +141,22 @@ test "only a yes accepts the limits" with scenarios {
   })
 }
 
+test "a question is asked however long it is" with scenarios {
+  name = "IDD_SLEEP_COLD_".repeat(each(8, 1000)) + "IDD_SLEEP_"
+  with_tool(() => {
+    output = run_on(
+      "test,min,max,unit\n{name},,2.5,uA\n",
+      "test,repeatability\n{name},0.2\n",
+      "part,{name}\n1,1.8\n2,2.4\n",
+      each("accept", "accept {name}", "upper 2.3{"0".repeat(name.size)}") + "\ny\n",
+    ).stdout
+    expect output.contains("""
+      Accept {name} up to 2.3 uA, for a yield of 50.00% (-50.00 pts)? [y/N] y
+      Accepted {name} up to 2.3 uA.
+      """)
+  })
+}
+
 const other_test_reply =
   "The note starts with another test's name. Show that test first, or reword the note."
 
