@@ -45,7 +45,21 @@ claim before Session.run(_, _) {
   after Session.run(_, _) returned _ { Dialog.read_command called }
 }
 
+// Each line that was read has been carried out, and each question that it led to has been asked.
+spec fn is_nothing_skipped() -> Bool {
+  (after Dialog.read_command(_, _, _) returned some(line) {
+    line.is_blank() or Session.run(_, line) called
+  })
+    and after Session.run(_, _) returned :confirm(question, _) {
+      Dialog.confirm(_, question) called
+    }
+}
+
 fn converse(edit session: Session, edit dialog: Dialog) {
+  // No question is dropped, or put off until after the next prompt.
+  claim is_nothing_skipped()
+  claim before Dialog.read_command(_, _, _) { is_nothing_skipped() }
+
   // No yes is lost: each is followed by an acceptance.
   claim after Dialog.confirm(_, _) returned true { Review.accept returned _ }
 
