@@ -30,14 +30,24 @@ pub fn shield_from_ctrl_c<E>(work: fn() fails E) {
 
 // Replies quote files and typed text, so their control characters are replaced.
 pub fn Dialog.say(self, text: Str) {
+  claim every line in text.split('\n').list() { is_printed(printf.replace_control_chars(line)) }
+
   for line in text.split('\n') {
     safe = printf.replace_control_chars(line)
     if @uses_stderr { io.print_error(safe) } else { Console.print(safe) }
   }
 }
 
+spec fn is_printed(line: Str) -> Bool { Console.print(line) called or io.print_error(line) called }
+
 // Returns none at the end of the input. Fails with Interrupted if a signal is ending the program.
 pub fn Dialog.read_command(edit self, current_test: Str, test_names: [Text]) -> Text? {
+  // Whichever way a line is read, it's handed on as it was typed.
+  claim every Dialog.read_plain(_, _) returned line { succeeds and result == line }
+  claim terminal.prompt failed _ or every prompt.Input.read(_, _, _, _) returned typed {
+    if typed is :text(line) { succeeds and result == line }
+  }
+
   label = "{current_test}> "
   edit editor = @editor else return @read_plain(label)
   editor.label = [tui.Run { text: label }]
@@ -59,6 +69,13 @@ pub fn Dialog.read_command(edit self, current_test: Str, test_names: [Text]) -> 
 pub fn Dialog.confirm(self, question: Str) -> Bool {
   claim if succeeds { result == is_answered_yes(question) }
 
+  // It never answers for the engineer. The question is asked, unless the terminal or the input
+  // fails.
+  claim prompt.confirm(question, false) called
+    or terminal.prompt failed _
+    or Dialog.read_plain failed _
+    or any Dialog.read_plain(_, shown) returned _ { shown.starts_with(question) }
+
   if @editor is not none {
     return terminal.prompt(screen => with ScreenIo = screen {
       prompt.confirm(question, false) catch _ { false }
@@ -79,9 +96,20 @@ spec fn is_answered_yes(question: Str) -> Bool {
 
 // A line from a file or a pipe is printed after its prompt, so the output reads as a transcript.
 fn Dialog.read_plain(self, question: Str) -> Text? {
+  claim io.read_stdin_line called
+  claim every io.read_stdin_line(_) returned bytes { succeeds and result == bytes?.utf8_lossy() }
+
+  // The question is shown before a typed answer, and along with a piped one.
+  claim before io.read_stdin_line(_) { not @is_typed or is_shown(question) }
+  claim if succeeds and result is not none { is_shown(question) }
+
   if @is_typed { @say(question) }
   bytes = try io.read_stdin_line(system.no_limit)
   line = bytes.utf8_lossy()
   if not @is_typed { @say("{question}{line}") }
   line
+}
+
+spec fn is_shown(question: Str) -> Bool {
+  any Dialog.say(_, text) returned _ { text.starts_with(question) }
 }
