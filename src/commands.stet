@@ -45,6 +45,11 @@ pub fn split_verb(line: Str) -> (Str, Str) {
 const blank = ascii_set(" \t\r\n")
 
 pub fn parse(line: Str) -> Command {
+  // A request for limits is never taken for a mistake or another command, and so left unasked.
+  claim if asks_for_limits(line) {
+    succeeds and result is :accept(_) | :lower(_) | :upper(_) | :limits(_, _)
+  }
+
   (word, rest) = split_verb(line.trim())
   verb = Verb.from_name(word.lower_ascii())
     else fail Mistake { message: "There's no command \"{word}\". Type help for the commands." }
@@ -67,6 +72,18 @@ pub fn parse(line: Str) -> Command {
     :summary => :summary
     :help => :help
     :done => :done
+  }
+}
+
+spec fn asks_for_limits(line: Str) -> Bool {
+  (word, rest) = split_verb(line.trim())
+  operands = rest.words().list()
+  are_limits = every text in operands { text == "none" or value.read_figure(text) is not none }
+  match Verb.from_name(word.lower_ascii()) {
+    some(:accept) => true
+    some(:lower | :upper) => operands.size == 1 and are_limits
+    some(:limits) => operands.size == 2 and are_limits
+    else => false
   }
 }
 
