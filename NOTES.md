@@ -1,7 +1,9 @@
 # Notes
 
 ## Open questions
-None.
+- **Should a question be printed if piped input ends before its answer?** In a pipe, each prompt is
+  printed along with the line that answers it. So a last line of `accept` gets just "Not accepted.",
+  as there's nobody left to ask. Rule 10 could be read as wanting the question there too.
 
 ## Rules that must always hold
 1. No lower limit that I accept is below the spec minimum plus the guardband, and no upper limit is

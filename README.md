@@ -70,10 +70,16 @@ measurements load in about 3 seconds and 460 MB.
 
 ## What's proved
 
-The proofs start from the study as it was loaded and each command as it was parsed, and stop at the
-values that are handed over to be printed. They don't rule out a crash. The loop around the commands
-is covered only as far as "Confirmation" says. So it's only tested that each line is carried out, that
-each question reaches you, and that decisions are kept between commands and after you say no.
+Except where they say otherwise, the proofs start from the study as it was loaded and each command as
+it was parsed, and stop at the values that are handed over to be printed. They don't rule out a crash
+or a hang. It's only tested that decisions are kept between commands and after you say no.
+
+Guardbands:
+
+- Each test's guardband comes from its own row of the gauge study, and never from a row whose unit
+  contradicts the spec's. Reading the rows' cells is only tested, and so is that matching units load.
+- Rounding a number to 21 places never lowers it, and raises it no more than it must. That the
+  guardband is the written repeatability, rounded in that way, is only tested.
 
 Limits and yields:
 
@@ -90,8 +96,8 @@ The ranking and the walk:
 - The ranking has every test once, and never puts one above another that loses more yield. That loss
   is the number of parts within the test's spec that its proposed limits reject. Tied tests keep the
   order of the specs.
-- The session starts at the top. After `next`, `aside` or an acceptance it's at the nearest undecided
-  test down the ranking, going round from the top, if there's one left.
+- The session starts at the top. After `next`, or once a test is accepted or set aside, it's at the
+  nearest undecided test down the ranking, going round from the top, if there's one left.
 
 Commands:
 
@@ -101,9 +107,16 @@ Commands:
   that `lower` or `upper` leaves out stays as accepted, or else as proposed.
 - No line changes the decisions of two tests. A refusal, a mistake or a command that only looks
   changes none.
+- A refused `aside` changes no decision, and leaves you at the same test. Any other sets the current
+  test aside. Which notes are refused is only tested.
 
 Confirmation:
 
+- No question is dropped, however long it is. Each line that's read and isn't blank is carried out,
+  a request for limits is parsed as one, and if the guardband allows them you're asked before the
+  next prompt. The question is printed or handed to the line editor, unless the terminal or the input
+  fails, or piped input ends before the answer. Splitting a line into words and reading its numbers
+  are only tested.
 - Limits are accepted only after a yes to the latest question, and they're the test and the limits
   that the latest line asked for and that the question was written from. That its wording shows them
   correctly is only tested.
@@ -113,8 +126,9 @@ Confirmation:
 
 ## What's only tested
 
-Reading the files, numbers, commands and answers, matching fragments, completion and history, and
-everything that's printed, including which yield goes in which column and the rounding of percentages.
+Apart from the above: reading the files, numbers, commands and answers, matching fragments and notes
+to names, completion and history, and everything that's printed, including which yield goes in which
+column and the rounding of percentages.
 
 Generated sessions, with four tests and up to three lots, are compared word for word with a plain
 model: the ranking, each card, refusal and question, the final table and the total. Keys are tried on
