@@ -281,6 +281,20 @@ test "at a terminal, the question shows the limits, and only a yes answers it, o
   })
 }
 
+test "at a terminal, a question that's wider than the screen is shown whole" with scenarios {
+  name = "IDD_SLEEP_COLD_".repeat(8) + "IDD_SLEEP_"
+  with_tool(() => {
+    write_file("specs.csv", "test,min,max\n{name},,2.5\n")
+    write_file("gauge.csv", "test,repeatability\n{name},0.2\n")
+    write_file("lot.csv", "{name}\n1.8\n2.4\n")
+    app = start_command("specs.csv gauge.csv lot.csv", has_terminal: true)
+    press(app, "accept\r", "[y/N]")
+    question = "Accept {name} up to 2.3, for a yield of 50.00% (-50.00 pts)? [y/N]"
+    expect screen(app).words().list().join("").ends_with(question.replace(" ", ""))
+    press(app, "y\rdone\r", "Total yield change:  -50.00 pts")
+  })
+}
+
 test "a terminal that can't edit lines still reads them" with scenarios {
   with_tool(() => {
     app = start_command("TERM=dumb {files}", has_terminal: true)
