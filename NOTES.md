@@ -1,9 +1,8 @@
 # Notes
 
 ## Open questions
-- **Should a question be printed if piped input ends before its answer?** In a pipe, each prompt is
-  printed along with the line that answers it. So a last line of `accept` gets just "Not accepted.",
-  as there's nobody left to ask. Rule 10 could be read as wanting the question there too.
+- **Do the decisions file's headings in another order count as "other headings"?** For now they do, and
+  the file is refused. Their case, and spaces around them, are ignored as in the specs.
 
 ## Rules that must always hold
 1. No lower limit that I accept is below the spec minimum plus the guardband, and no upper limit is
@@ -12,14 +11,20 @@
 3. A yield is the count of measured parts within the limits, divided by the count of parts.
 4. The ranking has every test once, and never puts a test above one that loses more yield.
 5. No limit is accepted until I confirm it. A yes accepts the limits that I typed and was asked about,
-   for that test, once.
+   for that test, once. Limits in the decisions file count as confirmed.
 6. Deciding one test never changes another. A refusal, a mistake or a command that only looks changes
    no decision.
 7. The total yield change counts a part once, however many tests reject it.
 8. A guardband is never smaller than the repeatability that the gauge study gives, and never comes
    from a row whose unit contradicts the spec's.
 9. A refused `aside` changes no decision, and leaves me at the same test.
-10. Whenever I type limits that the guardband allows, I'm asked about them.
+10. Whenever I type limits that the guardband allows, I'm asked about them. But if piped input ends
+    before the answer, the question stays unprinted, and counts as a no.
+11. However the program stops, even if it's killed, the decisions file is whole and has every decision
+    that I was told was made. Resuming with the same inputs gives back exactly the decisions last saved.
+12. A resumed limit obeys today's spec and guardband, just as a typed one does.
+13. A saved decision is never lost or changed, unless I change it or agree to drop it.
+14. If a decision can't be saved, I stay at the same test with the same decisions.
 
 ## Other rules
 - The guardband is the repeatability itself, and not a multiple of it. A floor that guards by three
@@ -57,6 +62,18 @@
 - Only y or yes confirms. In piped input, the line after a question is always taken as its answer.
 - The final table lists the decided tests, and counts the others.
 - Percentages have two decimal places, or more if that's needed to show a single part.
-- Decisions aren't saved. If the program is terminated at the line editor's prompt, it still prints
-  the final table. The table is lost if it's terminated anywhere else, or if the disk is full. A Ctrl-C
-  at the very moment that a prompt opens or closes ends the session, though with its table.
+- Without `--decisions`, nothing is saved. If the program is terminated at the line editor's prompt
+  during the review, it still prints the final table. The table is lost if it's terminated anywhere
+  else, or if the disk is full. A Ctrl-C at the very moment that a prompt opens or closes ends the
+  session, though with its table.
+- The decisions file is written with LF line ends and no byte-order mark, and its cells are as they
+  stand, so a spreadsheet may take a note that starts with = for a formula. Every row gets the spec's unit.
+- A decisions file with nothing but white space is empty. One that's a pipe or a device is refused.
+- A decision's word has to be in lower case. `none` isn't a number there, and nor is a limit with more
+  than 21 places. A saved limit may be as large as a spec limit plus a guardband, so below 2e15.
+- A saved note comes back even if it starts with another test's name.
+- An undecided row for a test that isn't in the specs is dropped without a question.
+- `aside` and `reopen` save even if the decision is the same as before, and so they can fail then too.
+- Removing the decisions file during a review counts as changing it. Saves then fail until it's put back.
+- If a save fails after it has replaced the file, the earlier contents are put back. If that fails too,
+  the reply says so, and the next save that works puts the file right.
