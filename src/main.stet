@@ -36,8 +36,7 @@ claim before Review.accept(_, test, limits) {
   last Dialog.read_command(_, _, _) returned some(line)
     and last Session.run(_, typed) returned :confirm(_, choice)
     and typed == line
-    and choice.test == test
-    and choice.limits == limits
+    and choice.is_for(test, :accepted(limits))
 }
 
 // No line is carried out twice, which for `aside` would decide a second test.
@@ -45,14 +44,16 @@ claim before Session.run(_, _) {
   after Session.run(_, _) returned _ { Dialog.read_command called }
 }
 
-// Each line that was read has been carried out, and each question that it led to has been asked.
+// Each line that was read has been carried out, each question that it led to has been asked, and
+// each decision that needs no question has been made.
 spec fn is_nothing_skipped() -> Bool {
   (after Dialog.read_command(_, _, _) returned some(line) {
     line.is_blank() or Session.run(_, line) called
   })
-    and after Session.run(_, _) returned :confirm(question, _) {
+    and (after Session.run(_, _) returned :confirm(question, _) {
       Dialog.confirm(_, question) called
-    }
+    })
+    and after Session.run(_, _) returned :decide(choice) { Session.decide(_, choice) called }
 }
 
 fn converse(edit session: Session, edit dialog: Dialog) {
@@ -70,8 +71,9 @@ fn converse(edit session: Session, edit dialog: Dialog) {
       :say(text) => dialog.say(text)
       :confirm(question, choice) => {
         is_confirmed = dialog.confirm(question)
-        dialog.say(if is_confirmed { session.accept(choice) } else { "Not accepted." })
+        dialog.say(if is_confirmed { session.decide(choice) } else { "Not accepted." })
       }
+      :decide(choice) => dialog.say(session.decide(choice))
       :finish => return
     }
   }

@@ -4,7 +4,7 @@ part session_rules
 import ./commands { Command, Mistake }
 import ./limits { Limits, is_acceptable }
 import ./names
-import ./review { Review }
+import ./review { Decision, Review }
 import ./views
 
 const opening_rows = 10
@@ -19,10 +19,10 @@ pub type Session {
   claim @current < @review.decisions.size
   claim @test_names == @review.study.specs.map(target => target.name)
 
-// Limits that the guardband allows, but that the engineer hasn't confirmed yet.
-pub type Choice { pub readonly test: Size, pub readonly limits: Limits }
+// A decision that the engineer has asked for and that's allowed, but that hasn't been made yet.
+pub type Choice { pub readonly test: Size, pub readonly decision: Decision }
 
-pub type Reply = say(Text) | confirm(question: Text, choice: Choice) | finish
+pub type Reply = say(Text) | confirm(question: Text, choice: Choice) | decide(Choice) | finish
 
 // Starts at the test that loses the most yield.
 pub fn Session.new(take review: Review) -> Session {
@@ -43,19 +43,37 @@ pub fn Session.summary(self) -> Text { views.summary(@review) }
 pub fn Session.current_name(self) -> Str { @test_names[@current] }
 
 pub fn Session.run(edit self, line: Str) -> Reply {
-  // No command accepts limits by itself. It can only ask for them to be confirmed.
+  // No command decides anything by itself, and limits can only be put up to be confirmed.
   claim Review.accept never called
+  claim @review == old @review
+  claim if result is :decide(choice) { @allows(choice) and choice.decision is not :accepted(_) }
 
   // It only asks about limits that can be accepted, and the question is about those same limits.
   claim if result is :confirm(question, choice) {
-    @allows(choice) and question == views.question(@review, choice.test, choice.limits)
+    @allows(choice)
+      and choice.decision is :accepted(limits)
+      and question == views.question(@review, choice.test, limits)
   }
 
   // A line that isn't a command changes nothing, and a command does just what it should.
   claim if commands.parse(line) fails { self == old self and result is :say(_) }
   claim if commands.parse(line) returns command { @has_carried_out(old self, command, result) }
 
-  // Whatever is typed, the engineer never finds that a second decision has changed too.
+  @carry_out(commands.parse(line)) catch e { :say(e.message) }
+}
+
+// Makes the decision, and moves on, or goes to the test if it was reopened.
+pub fn Session.decide(edit self, choice: Choice) -> Text {
+  proved require @allows(choice)
+  claim Review.accept never failed
+  claim @review.is_only_change(old @review, choice.test, choice.decision)
+  claim if choice.decision is :undecided {
+    @current == choice.test
+  } else {
+    @has_moved_on_from(choice.test)
+  }
+
+  // Whatever was typed, the engineer never finds that a second decision has changed too.
   claim every test, decision in @review.decisions {
     every other in 0..test {
       decision == (old @review).decisions[test]
@@ -63,18 +81,17 @@ pub fn Session.run(edit self, line: Str) -> Reply {
     }
   }
 
-  @carry_out(commands.parse(line)) catch e { :say(e.message) }
-}
+  test = choice.test
+  match choice.decision {
+    :accepted(limits) => @review.accept(test, limits) catch _ { never }
+    :set_aside(note) => @review.set_aside(test, note)
+    :undecided => {
+      @review.reopen(test)
+      return "{views.outcome(@review, test)}\n{@go_to(test)}"
+    }
+  }
 
-// Records a choice that the engineer has confirmed, and moves on.
-pub fn Session.accept(edit self, choice: Choice) -> Text {
-  proved require @allows(choice)
-  claim Review.accept never failed
-  claim @review.is_only_change(old @review, choice.test, :accepted(choice.limits))
-  claim @has_moved_on_from(choice.test)
-
-  @review.accept(choice.test, choice.limits) catch _ { never }
-  @move_on_from(choice.test)
+  @move_on_from(test)
 }
 
 fn Session.carry_out(edit self, command: Command) -> Reply {
@@ -93,14 +110,9 @@ fn Session.carry_out(edit self, command: Command) -> Reply {
         }
       }
 
-      @review.set_aside(@current, note)
-      :say(@move_on_from(@current))
+      :decide(Choice { test: @current, decision: :set_aside(note) })
     }
-    :reopen(typed) => {
-      test = @find(typed)
-      @review.reopen(test)
-      :say("{views.outcome(@review, test)}\n{@go_to(test)}")
-    }
+    :reopen(typed) => :decide(Choice { test: @find(typed), decision: :undecided })
     :show(test) => :say(@go_to(@find(test)))
     :next => :say(@advance())
     :list(count) => :say(views.ranking(@review, count else @test_names.size))
@@ -114,7 +126,7 @@ fn Session.carry_out(edit self, command: Command) -> Reply {
 fn Session.offer(self, test: Size, limits: Limits) -> Reply {
   target = @review.study.specs[test]
   if target.refusal(limits) is some(reason) { return :say(views.refusal(target, reason)) }
-  :confirm(views.question(@review, test, limits), Choice { test, limits })
+  :confirm(views.question(@review, test, limits), Choice { test, decision: :accepted(limits) })
 }
 
 // When only one limit is typed, the other comes from these.

@@ -2,15 +2,19 @@ import ./samples { between, spec_of, study_of, three_tests }
 
 fn start() -> Session { Session(Review(three_tests())) }
 
+// Runs a command that asks nothing, and returns its reply.
 fn Session.say(edit self, line: Str) -> Text {
-  :say(text) = @run(line) else panic("that should only print")
-  text
+  match @run(line) {
+    :say(text) => text
+    :decide(choice) => @decide(choice)
+    :confirm(_, _) | :finish => panic("that should only print")
+  }
 }
 
 // Runs a command, says yes to its question, and returns the question.
 fn Session.confirm(edit self, line: Str) -> Text {
   :confirm(question, choice) = @run(line) else panic("that should ask")
-  _ = @accept(choice)
+  _ = @decide(choice)
   question
 }
 
@@ -70,6 +74,14 @@ test "a test can be set aside, and reopened" {
     .starts_with("Set VOUT aside. It keeps its spec limits.\n\nIDD: ")
   expect session.say("show VOUT").ends_with("  Set aside: ask design")
   expect session.say("reopen").starts_with("VOUT is undecided.\n\nVOUT: ")
+}
+
+test "aside and reopen change nothing until their decision is made" {
+  var session = start()
+  _ = session.confirm("accept")
+  before = session
+  expect session.run(each("aside ask design", "reopen VOUT")) is :decide(_)
+  expect session == before
 }
 
 test "a test with no room can only be set aside" {

@@ -11,12 +11,9 @@ pub spec fn Session.has_carried_out(self, before: Session, command: Command, rep
       self == before and before.asks_or_refuses(test, before.typed_limits(test, command), reply)
     :aside(note) if names.starts_with_other(before.test_names, before.current_name(), note) =>
       reply is :say(_) and self == before
-    :aside(note) => reply is :say(_)
-      and @review.is_only_change(before.review, test, :set_aside(note))
-      and @has_moved_on_from(test)
-    :reopen(_) => reply is :say(_)
-      and @review.is_only_change(before.review, test, :undecided)
-      and @current == test
+    :aside(note) =>
+      self == before and reply is :decide(choice) and choice.is_for(test, :set_aside(note))
+    :reopen(_) => self == before and reply is :decide(choice) and choice.is_for(test, :undecided)
     :show(_) => reply is :say(_) and is_review_unchanged and @current == test
     :next => reply is :say(_) and is_review_unchanged and @has_moved_on_from(test)
     :list(_) | :summary | :help => reply is :say(_) and self == before
@@ -52,12 +49,17 @@ spec fn Session.asks_or_refuses(self, test: Size, limits: Limits, reply: Reply) 
   if target.refusal(limits) is some(reason) {
     reply is :say(text) and text == views.refusal(target, reason)
   } else {
-    reply is :confirm(_, choice) and choice.test == test and choice.limits == limits
+    reply is :confirm(_, choice) and choice.is_for(test, :accepted(limits))
   }
 }
 
+pub spec fn Choice.is_for(self, test: Int, decision: Decision) -> Bool {
+  @test == test and @decision == decision
+}
+
 pub spec fn Session.allows(self, choice: Choice) -> Bool {
-  @review.study.specs.get(choice.test) is some(target) and is_acceptable(choice.limits, target)
+  target = @review.study.specs.get(choice.test) else return false
+  if choice.decision is :accepted(limits) { is_acceptable(limits, target) } else { true }
 }
 
 // The console is at the next undecided test, or still at this one if there's none.
