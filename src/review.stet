@@ -1,8 +1,29 @@
 // The engineer's decisions. Only this module can change them.
-import ./limits { Limits, is_acceptable }
+import ./limits { Limits, Spec, is_acceptable }
 import ./study { Loss, Study, Yield, is_within_all }
 
 pub type Decision = undecided | accepted(Limits) | set_aside(note: Text)
+
+// The decisions file has these words too, so files that were saved depend on them.
+pub fn Decision.word(self) -> Str {
+  match self {
+    :undecided => "undecided"
+    :accepted(_) => "accepted"
+    :set_aside(_) => "set aside"
+  }
+}
+
+pub fn Decision.note(self) -> Text {
+  if self is :set_aside(note) { note } else { "" }
+}
+
+// A test keeps its spec limits until others are accepted.
+pub fn Decision.limits_in_force(self, target: Spec) -> Limits {
+  match self {
+    :accepted(accepted) => accepted
+    :undecided | :set_aside(_) => target.limits()
+  }
+}
 
 // `decisions` has one entry for each of the study's specs.
 pub type Review {
@@ -66,7 +87,6 @@ pub spec fn Review.is_only_change(self, before: Review, test: Int, decision: Dec
   }
 }
 
-// A test keeps its spec limits until others are accepted.
 pub fn Review.limits_in_force(self, test: Size) -> Limits {
   require test < @decisions.size
   claim if @decisions[test] is :accepted(accepted) {
@@ -75,10 +95,7 @@ pub fn Review.limits_in_force(self, test: Size) -> Limits {
     result == @study.specs[test].limits()
   }
 
-  match @decisions[test] {
-    :accepted(accepted) => accepted
-    :undecided | :set_aside(_) => @study.specs[test].limits()
-  }
+  @decisions[test].limits_in_force(@study.specs[test])
 }
 
 // The yield of all tests together, at the spec limits and with the decisions applied.

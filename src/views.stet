@@ -3,7 +3,7 @@ import decimal
 import unicode
 import ./commands { Verb }
 import ./limits { Limits, Refusal, Spec }
-import ./review { Decision, Review, Totals }
+import ./review { Review, Totals }
 import ./study { Yield }
 import ./value { Value }
 
@@ -23,7 +23,7 @@ pub fn ranking(review: Review, max_rows: Size) -> Text {
       loss.lost.with_commas(),
       percent(review.study.yield_at(loss.test, target.limits())),
       percent(review.study.yield_at(loss.test, target.proposed())),
-      decision_word(review.decisions[loss.test]),
+      review.decisions[loss.test].word(),
     ])
   }
 
@@ -144,27 +144,19 @@ fn decision_row(review: Review, test: Size) -> List<Text> {
   now = review.study.yield_at(test, limits)
   [
     target.name,
-    decision_word(review.decisions[test]),
+    review.decisions[test].word(),
     side(limits.lower),
     side(limits.upper),
     target.unit,
     percent(at_spec),
     percent(now),
     change(at_spec, now),
-    if review.decisions[test] is :set_aside(note) { note } else { "" },
+    review.decisions[test].note(),
   ]
 }
 
 pub fn help() -> Text {
   columns(Verb.all.map(verb => [verb.form(), verb.purpose]), [])
-}
-
-fn decision_word(decision: Decision) -> Str {
-  match decision {
-    :undecided => "undecided"
-    :accepted(_) => "accepted"
-    :set_aside(_) => "set aside"
-  }
 }
 
 fn columns(rows: [List<Text>], alignments: [unicode.Align]) -> Text {
