@@ -1,6 +1,7 @@
-// Reads the three kinds of CSV file: repeatabilities, spec limits and measurements.
+// Reads the four kinds of CSV file: repeatabilities, spec limits, measurements and decisions.
 import csv
-import ./limits { Guardband, Spec }
+import ./limits { Guardband, Limits, Spec }
+import ./saved { Saved }
 import ./study { Part }
 import ./value { Figure, Value }
 
@@ -93,6 +94,53 @@ pub fn read_parts(text: Str, specs: [Spec]) -> List<Part> {
   parts
 }
 
+// Reads each test's row, in the file's order. The file is going to be replaced, so one that has
+// any other headings is refused.
+pub fn read_decisions(text: Str) -> Map<Text, Saved> {
+  var rows = Map<Text, Saved>()
+  if text.trim_prefix("\u{feff}").is_blank() { return rows }
+
+  var row = open(text, name => name.trim().lower_ascii())
+  if row.headings != saved.headings {
+    fail invalid(row, "a decisions file has the headings {saved.headings.join(",")}")
+  }
+
+  while next_row(edit row) {
+    name = test_name(row)
+    if rows.has(name) { fail invalid(row, "{name} is listed twice") }
+    rows[name] = saved_decision(row, name)
+  }
+
+  rows
+}
+
+fn saved_decision(row: Sheet, name: Str) -> Saved {
+  word = cell_at(row, find_column(row, "decision"))
+  match word {
+    "undecided" => Saved { decision: :undecided }
+    "accepted" => {
+      limits = Limits { lower: accepted_limit(row, "lower"), upper: accepted_limit(row, "upper") }
+      Saved { decision: :accepted(limits), unit: unit(row) }
+    }
+    "set aside" => {
+      note = one_line(row, find_column(row, "note"))
+      if note.is_empty() { fail invalid(row, "{name} is set aside with no note") }
+      Saved { decision: :set_aside(note) }
+    }
+    else =>
+      fail invalid(row, "decision is \"{word}\", which isn't accepted, set aside or undecided")
+  }
+}
+
+// It's none for an open side.
+fn accepted_limit(row: Sheet, column: Str) -> Value? {
+  cell = cell_at(row, find_column(row, column))
+  if cell.is_empty() { return none }
+  number = value.read_accepted(cell)
+    else fail invalid(row, "{column} is \"{cell}\", which isn't {value.figure_form}")
+  number
+}
+
 fn measurement(row: Sheet, column: Size) -> Value? {
   cell = cell_at(row, column)
   if cell.is_empty() { return none }
@@ -126,11 +174,13 @@ fn test_name(row: Sheet) -> Text {
   name
 }
 
-// It's printed within a line, so a line break in its cell becomes a space.
 fn unit(row: Sheet) -> Text {
   column = optional_column(row, "unit") else return ""
-  cell_at(row, column).words().list().join(" ")
+  one_line(row, column)
 }
+
+// A unit or a note is printed within a line, so a line break in its cell becomes a space.
+fn one_line(row: Sheet, column: Size) -> Text { cell_at(row, column).words().list().join(" ") }
 
 // It's none for an empty cell.
 fn figure(row: Sheet, column: Str) -> Figure? {

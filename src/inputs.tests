@@ -1,5 +1,5 @@
 import decimal
-import ./samples { spec_of, study_of }
+import ./samples { between, spec_of, study_of }
 
 fn gauge() -> Map<Text, GaugeRow> {
   read_guardbands("test,repeatability\nA,0.5\nB,0\nUNUSED,1\n")
@@ -223,4 +223,64 @@ test "a damaged file is read or refused, and never panics" (position: u16, new_b
   _ = read_guardbands(text) catch _ {}
   _ = read_specs(text, gauge()) catch _ {}
   _ = read_parts(text, two_specs()) catch _ {}
+}
+
+const decision_headings = "test,decision,lower,upper,unit,note"
+
+fn decisions_problem(text: Str) -> Text {
+  _ = read_decisions(text) catch e { return described(e) }
+  "none"
+}
+
+fn row_problem(rows: Str) -> Text { decisions_problem("{decision_headings}\n{rows}") }
+
+test "only the cells that belong to a row's decision are read" {
+  rows = read_decisions("""
+    \u{feff}Test, Decision ,lower,upper,unit,NOTE\r
+    C, accepted ,5e-1, 2.30," mV\r\n rms",ignored\r
+    ,,,,,\r
+    A,set aside,tbd,,V,"  ask \n design"\r
+    B,undecided,low,high,V,ignored
+    """)
+  expect rows.keys() == ["C", "A", "B"]
+  expect rows.values() == [
+    Saved { decision: :accepted(between("0.5", "2.3")), unit: "mV rms" },
+    Saved { decision: :set_aside("ask design") },
+    Saved { decision: :undecided },
+  ]
+}
+
+test "an empty decisions file has no decisions" {
+  expect read_decisions(each("", "\n", "\u{feff}", " \r\n", decision_headings)).is_empty()
+}
+
+test "a decisions file with any other headings is refused" {
+  headings = each(
+    "part,A,B",
+    "test,decision,lower,upper,unit",
+    "test,decision,lower,upper,unit,note,owner",
+    "test,decision,upper,lower,unit,note",
+    ",,,,,",
+  )
+  expect decisions_problem(headings) == "1: a decisions file has the headings {decision_headings}"
+}
+
+test "a bad decision is refused" {
+  expect row_problem("A,undecided,,,,\n A ,undecided,,,,") == "3: A is listed twice"
+  expect row_problem(",undecided,,,,") == "2: the test has no name"
+  expect row_problem("A,accepted,1,2") == "2: {csv.ErrorKind.wrong_cell_count.message()}"
+  expect row_problem("A,set aside,,,,\"cut") == "2: {csv.ErrorKind.unclosed_quote.message()}"
+  expect row_problem("A,set aside,1,2,V, ") == "2: A is set aside with no note"
+
+  word = each("", "Accepted", "aside")
+  expect row_problem("A,{word},1,2,,")
+    == "2: decision is \"{word}\", which isn't accepted, set aside or undecided"
+}
+
+test "an accepted limit is never rounded or guessed" {
+  cell = each("tbd", "none", "1e-22", "2e15", "-2e15", "9.9e37")
+  expect row_problem("A,accepted,{cell},,,")
+    == "2: lower is \"{cell}\", which isn't {value.figure_form}"
+  expect row_problem("A,accepted,,{cell},,")
+    == "2: upper is \"{cell}\", which isn't {value.figure_form}"
 }

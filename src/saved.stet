@@ -5,6 +5,9 @@ import ./review { Decision }
 
 pub const headings: List<Text> = ["test", "decision", "lower", "upper", "unit", "note"]
 
+// One test's row. `unit` is the one that its limits were accepted in, or empty if none is given.
+pub data Saved { decision: Decision, unit: Text = "" }
+
 // The whole file, with a row for every test.
 pub fn written(specs: [Spec], decisions: [Decision]) -> Text {
   require decisions.size == specs.size

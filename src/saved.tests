@@ -1,3 +1,5 @@
+import ./commands
+import ./inputs
 import ./samples { between, spec_of }
 
 fn specs() -> List<Spec> {
@@ -21,4 +23,47 @@ test "every test gets a row, with the limits that are in force" {
     GAIN,undecided,58,,dB,
 
     """
+}
+
+fn read_back(target: Spec, decision: Decision) -> Decision? {
+  inputs.read_decisions(written([target], [decision])).get(target.name)?.decision
+}
+
+test "the largest and smallest proposed limits read back" {
+  figure = each("999999999999999.999999999999999999999", "1e-21")
+  target = each(spec_of("A", figure, "", figure), spec_of("A", "", "-{figure}", figure))
+  expect read_back(target, :accepted(target.proposed())) == :accepted(target.proposed())
+}
+
+fn expect_note_reads_back(typed: Str) {
+  command = commands.parse("aside {typed}") catch _ {
+    expect typed.trim().is_empty()
+    return
+  }
+
+  :aside(note) = command else panic("that's an aside")
+  expect read_back(specs()[0], :set_aside(note)) == :set_aside(note)
+}
+
+test "any note that can be typed reads back" (typed: Text) { expect_note_reads_back(typed) }
+
+test "a note reads back even if it looks like CSV, a formula or a blank" {
+  expect_note_reads_back(
+    each(`"a", "b`, "=1+1", "'x", "a\rb", "\u{b}", "\u{a0}", "\u{feff}", "\u{0}")
+  )
+}
+
+test "any name and unit that load read back" (name: Text, unit: Text) {
+  var out = csv.Writer.for_programs(',')
+  out.write_row(["test", "min", "max", "repeatability", "unit"])
+  out.write_row([name, "0", "10", "1", unit])
+  file = out.take_text()
+  loaded = inputs.read_specs(file, inputs.read_guardbands(file)) catch e {
+    expect e.message is "the test has no name" | "the test's name has a control character"
+    return
+  }
+
+  decision = Decision.accepted(loaded[0].proposed())
+  expect inputs.read_decisions(written(loaded, [decision])).get(loaded[0].name)
+    == Saved { decision, unit: loaded[0].unit }
 }

@@ -23,6 +23,13 @@ pub fn read_figure(text: Str) -> Figure? {
   Figure.of(value)
 }
 
+// Reads a limit that was accepted. A proposed one is the sum of two Figures, so it may not be one.
+pub fn read_accepted(text: Str) -> Value? {
+  value = try read_measurement(text)
+  if i128(value) % 10 != 0 or i128(value).abs() >= 2 * figure_end { return none }
+  value
+}
+
 // Reads a number of any size and precision, since testers log float noise, and 9.9e37 for an
 // overflow. If a Value can't hold it, the result is a stand-in that compares with every Figure, and
 // with every sum of two, just as the number itself does.
