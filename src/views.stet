@@ -4,6 +4,7 @@ import unicode
 import ./commands { Verb }
 import ./limits { Limits, Refusal, Spec }
 import ./review { Review, Totals }
+import ./saved { Lapsed }
 import ./study { Yield }
 import ./value { Value }
 
@@ -77,9 +78,11 @@ fn limits_row(label: Str, limits: Limits, measured: Yield) -> List<Text> {
   ["", label, side(limits.lower), side(limits.upper), fraction(measured), percent(measured)]
 }
 
-pub fn refusal(target: Spec, reason: Refusal) -> Text {
+pub fn refusal(target: Spec, reason: Refusal) -> Text { "Refused: {why_refused(target, reason)}." }
+
+fn why_refused(target: Spec, reason: Refusal) -> Text {
   Spec { name, unit, .. } = target
-  why = match reason {
+  match reason {
     :lower_too_wide(lowest) =>
       "the lower limit of {name} must be at least {with_unit(lowest, unit)}"
         + ", its spec minimum plus the guardband"
@@ -90,8 +93,17 @@ pub fn refusal(target: Spec, reason: Refusal) -> Text {
       + " and an upper limit of at most {with_unit(highest, unit)}, so it can only be set aside"
     :crossed => "the lower limit of {name} would be above its upper limit"
   }
+}
 
-  "Refused: {why}."
+pub fn no_longer_holds(lapsed: Lapsed) -> Text {
+  why = match lapsed.reason {
+    :not_in_specs => "{lapsed.name} isn't in the specs"
+    :other_unit(accepted_in, target) =>
+      "{lapsed.name} was accepted in {accepted_in}, but its spec is in {target.unit}"
+    :refused(reason, target) => why_refused(target, reason)
+  }
+
+  "No longer holds: {why}."
 }
 
 // Asks whether to accept these limits, and says what they'd cost.
