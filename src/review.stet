@@ -1,5 +1,6 @@
 // The engineer's decisions. Only this module can change them.
 import ./limits { Limits, Spec, is_acceptable }
+import ./saved { Saved }
 import ./study { Loss, Study, Yield, is_within_all }
 
 pub type Decision = undecided | accepted(Limits) | set_aside(note: Text)
@@ -37,7 +38,7 @@ pub type Review {
   claim every test, decision in @decisions {
     if decision is :accepted(accepted) { is_acceptable(accepted, @study.specs[test]) }
   }
-  // Only `accept` accepts limits, so main's rules about calling it cover every acceptance.
+  // Only `accept` accepts limits, so main's rules about calling it and `resume` cover them all.
   claim every method except [accept] {
     every test, decision in @decisions {
       if decision is :accepted(_) { (old @decisions).get(test) == decision }
@@ -50,6 +51,16 @@ pub fn Review.new(take study: Study) -> Review {
 
   ranking = study.ranking()
   decisions = List.filled(study.specs.size, Decision.undecided)
+  Review { study, ranking, decisions }
+}
+
+// Starts with the decisions that were saved and still hold. Their limits count as confirmed.
+pub fn Review.resume(take study: Study, rows: Map<Text, Saved>) -> Review {
+  claim result.study == old study
+  claim result.decisions == saved.resumed(result.study.specs, rows)
+
+  ranking = study.ranking()
+  decisions = saved.resumed(study.specs, rows)
   Review { study, ranking, decisions }
 }
 

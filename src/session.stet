@@ -24,13 +24,14 @@ pub type Choice { pub readonly test: Size, pub readonly decision: Decision }
 
 pub type Reply = say(Text) | confirm(question: Text, choice: Choice) | decide(Choice) | finish
 
-// Starts at the test that loses the most yield.
+// Starts at the undecided test that loses the most yield, or at the top if there's none.
 pub fn Session.new(take review: Review) -> Session {
   require not review.ranking.is_empty()
-  claim result.review == old review and result.current == result.review.ranking[0].test
+  claim result.review == old review and result.is_at_first_undecided()
 
   test_names = review.study.specs.map(target => target.name)
-  current = review.ranking[0].test
+  first_undecided = review.ranking.first_where(loss => review.decisions[loss.test] is :undecided)
+  current = first_undecided?.test else review.ranking[0].test
   Session { review, test_names, current }
 }
 

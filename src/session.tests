@@ -1,3 +1,4 @@
+import ./inputs
 import ./samples { between, spec_of, study_of, three_tests }
 
 fn start() -> Session { Session(Review(three_tests())) }
@@ -112,6 +113,26 @@ test "the opening lists the ten costliest tests" {
   opening = twelve_tests().opening()
   expect opening.contains("\n10  T10 ") and not opening.contains("T11")
   expect opening.contains("\n... and 2 more. Type list for all.\n\nT1: rank 1 of 12")
+}
+
+fn resume(rows: Str) -> Session {
+  file = "test,decision,lower,upper,unit,note\n{rows}"
+  Session(Review.resume(three_tests(), inputs.read_decisions(file)))
+}
+
+test "a resumed session starts at the highest ranked undecided test, or else at the top" {
+  expect resume("IDD,set aside,,,,later").current_name() == "VOUT"
+  expect resume("VOUT,accepted,3,7,,").current_name() == "IDD"
+  expect resume("VOUT,accepted,3,7,,\nIDD,accepted,,7,,").current_name() == "VREF"
+  expect resume("VREF,accepted,3,7,,\nVOUT,accepted,3,7,,\nIDD,accepted,,7,,").current_name()
+    == "VOUT"
+}
+
+test "the opening counts the decisions that came back" {
+  expect resume("IDD,undecided,,,,\nVOUT,accepted,0,7,,").opening() == start().opening()
+  expect resume("IDD,set aside,,,,later").opening().lines()[1] == "Resumed 1 decision."
+  expect resume("IDD,set aside,,,,later\nVOUT,accepted,3,7,,").opening().lines()[1]
+    == "Resumed 2 decisions."
 }
 
 test "a vague name is answered with its best matches" {

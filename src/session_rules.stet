@@ -66,3 +66,15 @@ pub spec fn Session.allows(self, choice: Choice) -> Bool {
 pub spec fn Session.has_moved_on_from(self, test: Size) -> Bool {
   test < @review.decisions.size and @current == (@review.next_undecided(test) else test)
 }
+
+// No undecided test is ranked above the current one. If every test is decided, it's the top one.
+pub spec fn Session.is_at_first_undecided(self) -> Bool {
+  any rank, loss in @review.ranking {
+    loss.test == @current
+      and if @review.decisions[@current] is :undecided {
+        every above in @review.ranking[..rank] { @review.decisions[above.test] is not :undecided }
+      } else {
+        rank == 0 and every decision in @review.decisions { decision is not :undecided }
+      }
+  }
+}

@@ -8,9 +8,13 @@ import ./saved { Lapsed }
 import ./study { Yield }
 import ./value { Value }
 
+// It's printed first, so any decisions that the review has were resumed.
 pub fn overview(review: Review) -> Text {
   tests = review.study.specs.size.with_noun("test")
-  "Loaded {tests} and {review.study.parts.size.with_noun("part")}. Type help for the commands."
+  parts = review.study.parts.size.with_noun("part")
+  loaded = "Loaded {tests} and {parts}. Type help for the commands."
+  resumed = review.decisions.count(decision => decision is not :undecided)
+  if resumed > 0 { "{loaded}\nResumed {resumed.with_noun("decision")}." } else { loaded }
 }
 
 // The first `max_rows` tests of the ranking.
