@@ -1,4 +1,4 @@
-// Loads a study from its files. The program reads no others.
+// Loads a study from its files.
 import io
 import ./inputs
 import ./study { Part, Study }
@@ -29,10 +29,12 @@ pub fn study(specs_file: Path, gauge_file: Path, lot_files: [Path]) -> Study {
 
 fn parse_file<T: Owned>(path: Path, parse: fn(Str) -> T fails inputs.Invalid) -> T {
   text = io.read_text(path) catch e { fail Failed { message: "{e.unquoted()}" } }
-  parse(text) catch e {
-    place = if e.line is some(line) { "{path}, line {line}" } else { "{path}" }
-    fail Failed { message: "{place}: {e.message}" }
-  }
+  parse(text) catch e { fail failure_in(path, e) }
+}
+
+pub fn failure_in(path: Path, problem: inputs.Invalid) -> Failed {
+  place = if problem.line is some(line) { "{path}, line {line}" } else { "{path}" }
+  Failed { message: "{place}: {problem.message}" }
 }
 
 // Overlapping globs would otherwise count a lot's parts twice. A missing lot fails when it's read.

@@ -1,23 +1,29 @@
-// guardband SPECS GAUGE LOT...
+// guardband [--decisions FILE] SPECS GAUGE LOT...
 import cli
 import io
 import system
+import ./decisions_file { DecisionsFile }
 import ./dialog { Dialog, shield_from_ctrl_c }
-import ./load
+import ./load { Failed }
 import ./review { Review }
-import ./session { Session }
+import ./saved
+import ./session { Choice, Session }
+import ./study { Study }
 import ./views
 
 // Reviews guardbanded test limits, starting with the tests that lose the most yield.
 data Options {
-  specs: cli.File,  // CSV with the columns test, min, max and optionally unit
-  gauge: cli.File,  // CSV with the columns test, repeatability and optionally unit
-  lots: Lots,       // CSV with a row for each part and a column for each test
+  decisions: cli.File?,  // keep the decisions in this CSV file, and resume from it
+  specs: cli.File,       // CSV with the columns test, min, max and optionally unit
+  gauge: cli.File,       // CSV with the columns test, repeatability and optionally unit
+  lots: Lots,            // CSV with a row for each part and a column for each test
 }
 
 type Lots = List<cli.File> where it.size > 0
 
-Options is cli.Cli { specs as "SPECS", gauge as "GAUGE", lots as "LOT" }
+Options is cli.Cli {
+  decisions as "--decisions FILE", specs as "SPECS", gauge as "GAUGE", lots as "LOT"
+}
 
 // Limits are accepted only if the latest question was about that test and those limits, and was
 // answered yes.
@@ -45,7 +51,7 @@ claim before Session.run(_, _) {
 }
 
 // Each line that was read has been carried out, each question that it led to has been asked, and
-// each decision that needs no question has been made.
+// each decision that needs no question has been passed on.
 spec fn is_nothing_skipped() -> Bool {
   (after Dialog.read_command(_, _, _) returned some(line) {
     line.is_blank() or Session.run(_, line) called
@@ -53,16 +59,34 @@ spec fn is_nothing_skipped() -> Bool {
     and (after Session.run(_, _) returned :confirm(question, _) {
       Dialog.confirm(_, question) called
     })
-    and after Session.run(_, _) returned :decide(choice) { Session.decide(_, choice) called }
+    and after Session.run(_, _) returned :decide(choice) { save_and_decide(_, _, choice) called }
 }
 
-fn converse(edit session: Session, edit dialog: Dialog) {
+// Returns the reply. A decision is only made once it has been saved, so a failure has nothing to
+// undo.
+fn save_and_decide(edit session: Session, edit file: DecisionsFile?, choice: Choice) -> Text {
+  proved require session.allows(choice)
+
+  if edit file is some(kept) {
+    var decisions = copy session.review.decisions
+    decisions[choice.test] = choice.decision
+    kept.save(session.review.study.specs, decisions) catch e {
+      return "Not saved, so nothing changed: {e.message}"
+    }
+  }
+
+  session.decide(choice)
+}
+
+fn converse(edit session: Session, edit dialog: Dialog, edit file: DecisionsFile?) {
   // No question is dropped, or put off until after the next prompt.
   claim is_nothing_skipped()
   claim before Dialog.read_command(_, _, _) { is_nothing_skipped() }
 
-  // No yes is lost: each is followed by an acceptance.
-  claim after Dialog.confirm(_, _) returned true { Review.accept returned _ }
+  // No yes is lost: each is followed by an acceptance, unless that can't be saved.
+  claim after Dialog.confirm(_, _) returned true {
+    Review.accept returned _ or DecisionsFile.save failed _
+  }
 
   dialog.say(session.opening())
   while dialog.read_command(session.current_name(), session.test_names) is some(line) {
@@ -70,28 +94,51 @@ fn converse(edit session: Session, edit dialog: Dialog) {
     match session.run(line) {
       :say(text) => dialog.say(text)
       :confirm(question, choice) => {
-        is_confirmed = dialog.confirm(question)
-        dialog.say(if is_confirmed { session.decide(choice) } else { "Not accepted." })
+        if dialog.confirm(question) {
+          dialog.say(save_and_decide(edit session, edit file, choice))
+        } else {
+          dialog.say("Not accepted.")
+        }
       }
-      :decide(choice) => dialog.say(session.decide(choice))
+      :decide(choice) => dialog.say(save_and_decide(edit session, edit file, choice))
       :finish => return
     }
   }
 }
 
+// Brings back the file's decisions, and writes it for the first time.
+fn resume(take study: Study, edit file: DecisionsFile, dialog: Dialog) -> Review {
+  rows = file.rows()
+  lapsed = saved.lapsed(study.specs, rows)
+  if not lapsed.is_empty() {
+    for decision in lapsed { dialog.say(views.no_longer_holds(decision)) }
+    fail Failed { message: "no decision was dropped, and the decisions file is as it was" }
+  }
+
+  review = Review.resume(study, rows)
+  file.save(review.study.specs, review.decisions)
+  review
+}
+
+fn begin(options: Options, dialog: Dialog) -> (Review, DecisionsFile?) {
+  study =
+    load.study(options.specs.path(), options.gauge.path(), options.lots.map(lot => lot.path()))
+  named = options.decisions else return (Review(study), none)
+  var file = DecisionsFile.open(named.path())
+  review = resume(study, edit file, dialog)
+  (review, file)
+}
+
 fn main() -> u8 {
   options = cli.read<Options>("guardband") catch e { return cli.report(e) }
-  study = load.study(
-    options.specs.path(),
-    options.gauge.path(),
-    options.lots.map(lot => lot.path()),
-  ) catch e {
+  var dialog = Dialog.open()
+  var (review, file) = begin(options, dialog) catch e {
     return io.report(2, "guardband: {system.unquoted_line(e.message)}")
   }
 
-  var session = Session(Review(study)), dialog = Dialog.open()
+  var session = Session(review)
   var exit_code: u8 = 0
-  shield_from_ctrl_c(() => converse(edit session, edit dialog)) catch e {
+  shield_from_ctrl_c(() => converse(edit session, edit dialog, edit file)) catch e {
     exit_code = io.report(1, "guardband: {e}")
   }
 

@@ -1,0 +1,190 @@
+// These tests run the real main with --decisions, on a simulated machine.
+import server/scenarios {
+  CommandResult, HostProcess, becomes_true, read_file, read_file_bytes, remove_file, run_command,
+  set_disk_fault, start_command, write_file,
+}
+import ./main
+
+const command = "--decisions decisions.csv specs.csv gauge.csv lot.csv"
+const headings = "test,decision,lower,upper,unit,note\n"
+
+const lot = """
+  part,VREF,IDD,GAIN,ILEAK
+  1,1.2,2,60,40
+  2,1.183,2.1,61,42
+  3,1.217,2.35,62,50
+  4,1.2,2.4,60,97
+  5,1.188,2.45,58.5,45
+  6,1.205,2.25,63,44
+  7,1.2,1.9,60,41
+  8,1.199,2.6,61,43
+  9,1.201,2,59,47
+  10,1.21,2.2,64,46
+  """
+
+const undecided = """
+  test,decision,lower,upper,unit,note
+  VREF,undecided,1.18,1.22,V,
+  IDD,undecided,,2.5,uA,
+  GAIN,undecided,58,,dB,
+  ILEAK,undecided,,100,nA,
+
+  """
+
+// The file in which only IDD is decided, and has this row.
+fn with_idd(row: Str) -> Text { undecided.replace("IDD,undecided,,2.5,uA,", "IDD,{row}") }
+
+fn with_tool(scene: fn()) {
+  scenarios.run(
+    main.main,
+    autostart: false,
+    files: [
+      (
+        "specs.csv",
+        "test,min,max,unit\nVREF,1.18,1.22,V\nIDD,,2.5,uA\nGAIN,58,,dB\nILEAK,,100,nA\n",
+      ),
+      ("gauge.csv", "test,repeatability\nVREF,0.005\nIDD,0.2\nGAIN,1\nILEAK,5\n"),
+      ("lot.csv", lot),
+    ],
+    scene,
+  )
+}
+
+fn refused(message: Str) -> CommandResult {
+  CommandResult { exit_code: 2, stderr: "guardband: {message}\n" }
+}
+
+// Starts a review whose input stays open, and waits for its opening.
+fn start_review() -> HostProcess {
+  app = start_command(command)
+  expect becomes_true(1s, () => app.stdout().contains("Proposed"))
+  app
+}
+
+// Sends the lines, and waits until what's printed for them has the text.
+fn send(app: HostProcess, lines: Str, expected: Str) {
+  start = app.stdout().size
+  app.type_text(lines)
+  _ = becomes_true(1s, () => app.stdout()[start..].contains(expected))
+  expect app.stdout()[start..].contains(expected)
+}
+
+test "a missing or empty file starts afresh, and prints what a review without one does"
+    with scenarios {
+  with_tool(() => {
+    if each(false, true) { write_file("decisions.csv", "") }
+    input = "accept\nn\nupper 9\nnext\n"
+    expect run_command(command, input: input)
+      == run_command("specs.csv gauge.csv lot.csv", input: input)
+    expect read_file("decisions.csv") == undecided
+  })
+}
+
+test "each decision is in the file by the time of its reply" with scenarios {
+  with_tool(() => {
+    app = start_review()
+    expect read_file("decisions.csv") == undecided
+    send(app, "accept\ny\n", "Accepted IDD")
+    expect read_file("decisions.csv") == with_idd("accepted,,2.3,uA,")
+    send(app, "show IDD\naside noisy,  \"redo\"\n", "Set IDD aside.")
+    expect read_file("decisions.csv") == with_idd(`set aside,,2.5,uA,"noisy, ""redo"""`)
+    send(app, "reopen IDD\n", "IDD is undecided.")
+    expect read_file("decisions.csv") == undecided
+  })
+}
+
+test "saved limits stay as they were when the guardband has shrunk" with scenarios {
+  with_tool(() => {
+    _ = run_command(command, input: "accept\ny\n")
+    write_file("gauge.csv", "test,repeatability\nVREF,0\nIDD,0.1\nGAIN,0\nILEAK,0\n")
+    output = run_command(command).stdout
+    expect output.contains("\nResumed 1 decision.\n")
+      and output.contains("\nIDD   accepted   none    2.3 ")
+    expect read_file("decisions.csv") == with_idd("accepted,,2.3,uA,")
+  })
+}
+
+test "a bad file is named, and left untouched" with scenarios {
+  with_tool(() => {
+    (contents, problem) = each(
+      (lot, ", line 1: a decisions file has the headings {headings.trim()}"),
+      ("{headings}OLD,accepted,1,2,,\nOLD,undecided,,,,\n", ", line 3: OLD is listed twice"),
+    )
+    write_file("decisions.csv", contents)
+    expect run_command(command, input: "y\naccept\ny\n") == refused("decisions.csv{problem}")
+    expect read_file("decisions.csv") == contents
+  })
+}
+
+test "a file that isn't UTF-8 is left untouched" with scenarios {
+  with_tool(() => {
+    latin_1 = concat([headings, "IDD,set aside,,,,5 ", [0xb5], "A\n"])
+    write_file("decisions.csv", latin_1)
+    expect run_command(command) == refused("decisions.csv: it isn't UTF-8 text")
+    expect read_file_bytes("decisions.csv") == latin_1
+  })
+}
+
+test "a file that can't be written stops the program before the review" with scenarios {
+  with_tool(() => {
+    expect run_command(
+      command.replace("decisions.csv", "no_folder/decisions.csv"),
+      input: "accept\ny\n",
+    ) == refused("no_folder/decisions.csv: no such file or folder")
+
+    write_file("decisions.csv", undecided)
+    set_disk_fault(:full)
+    result = run_command(command)
+    expect result.exit_code == 2 and result.stdout == ""
+    expect read_file("decisions.csv") == undecided
+  })
+}
+
+test "a save that fails leaves me at the same test with the same decisions" with scenarios {
+  with_tool(() => {
+    app = start_review()
+    send(app, "accept\ny\n", "VREF: rank 2")
+    set_disk_fault(:full)
+    lines = each("accept GAIN\ny\n", "aside later\n", "reopen IDD\n", "reopen GAIN\n")
+    send(
+      app,
+      "{lines}list\n",
+      """
+
+        Not saved, so nothing changed: decisions.csv: the disk is full
+        VREF> list
+        #  Test   Parts lost  At spec  At proposed  Decision
+        1  IDD             3   90.00%       60.00%  accepted
+        2  VREF            2  100.00%       80.00%  undecided
+        3  GAIN            1  100.00%       90.00%  undecided
+        """,
+    )
+    expect read_file("decisions.csv") == with_idd("accepted,,2.3,uA,")
+
+    set_disk_fault(:ok)
+    send(app, "reopen IDD\n", "IDD is undecided.")
+    expect read_file("decisions.csv") == undecided
+  })
+}
+
+const changed_reply =
+  "\nNot saved, so nothing changed: decisions.csv: it has changed since it was read\n"
+
+test "a file that something else has changed is left alone" with scenarios {
+  with_tool(() => {
+    app = start_review()
+    theirs: Text? = each(some(with_idd("set aside,,2.5,uA,by hand")), some(""), none)
+    if theirs is some(text) {
+      write_file("decisions.csv", text)
+    } else {
+      remove_file("decisions.csv")
+    }
+
+    for _ in 0..2 { send(app, "accept\ny\n", changed_reply) }
+    expect read_file("decisions.csv") == theirs
+
+    // It's the contents that count.
+    write_file("decisions.csv", undecided)
+    send(app, "accept\ny\n", "Accepted IDD")
+  })
+}
