@@ -24,7 +24,7 @@ pub fn Dialog.open() -> Dialog {
 
 // At a prompt Ctrl-C only drops the line, but between two prompts it's a signal, which would end
 // the program and lose every decision.
-pub fn shield_from_ctrl_c<E>(work: fn() fails E) {
+pub fn shield_from_ctrl_c<T, E>(work: fn() -> T fails E) -> T {
   if Terminal.is_terminal(:input) { sockets.ignore_signals([:int], work) } else { work() }
 }
 
@@ -76,12 +76,17 @@ pub fn Dialog.confirm(self, question: Str) -> Bool {
     or Dialog.read_plain failed _
     or any Dialog.read_plain(_, shown) returned _ { shown.starts_with(question) }
 
-  if @editor is not none {
-    return terminal.prompt(screen => with ScreenIo = screen {
-      prompt.confirm(question, false) catch _ { false }
-    })
-  }
+  if @editor is none { return @confirm_plain(question) }
 
+  // A question may come before any command, and so be the first to find that there's no editor.
+  terminal.prompt(screen => with ScreenIo = screen {
+    prompt.confirm(question, false) catch _ { false }
+  }) catch NoTerminal(_) {
+    @confirm_plain(question)
+  }
+}
+
+fn Dialog.confirm_plain(self, question: Str) -> Bool {
   answer = @read_plain("{question} [y/N] ") else return false
   answer.trim().lower_ascii() is "y" | "yes"
 }

@@ -6,7 +6,7 @@ import ./decisions_file { DecisionsFile }
 import ./dialog { Dialog, shield_from_ctrl_c }
 import ./load { Failed }
 import ./review { Review }
-import ./saved
+import ./saved { Lapsed }
 import ./session { Choice, Session }
 import ./study { Study }
 import ./views
@@ -106,12 +106,17 @@ fn converse(edit session: Session, edit dialog: Dialog, edit file: DecisionsFile
   }
 }
 
+// Anything but a yes is a no, even a signal or input that can't be read.
+fn agrees_to_drop(lapsed: [Lapsed], dialog: Dialog) -> Bool {
+  for decision in lapsed { dialog.say(views.no_longer_holds(decision)) }
+  shield_from_ctrl_c(() => dialog.confirm(views.drop_question(lapsed.size))) catch _ { false }
+}
+
 // Brings back the file's decisions, and writes it for the first time.
 fn resume(take study: Study, edit file: DecisionsFile, dialog: Dialog) -> Review {
   rows = file.rows()
   lapsed = saved.lapsed(study.specs, rows)
-  if not lapsed.is_empty() {
-    for decision in lapsed { dialog.say(views.no_longer_holds(decision)) }
+  if not lapsed.is_empty() and not agrees_to_drop(lapsed, dialog) {
     fail Failed { message: "no decision was dropped, and the decisions file is as it was" }
   }
 

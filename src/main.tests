@@ -1,8 +1,6 @@
 // These tests run the real main on a simulated machine.
-import extra/tui
-import server/scenarios {
-  CommandResult, HostProcess, becomes_true, run_command, start_command, write_file,
-}
+import server/scenarios { CommandResult, run_command, start_command, write_file }
+import ./screens { ctrl_c, ctrl_d, press, screen, up }
 
 const files = "specs.csv gauge.csv a.csv b.csv"
 
@@ -217,23 +215,6 @@ test "the session ends with the decisions and the total" with scenarios {
     }
   })
 }
-
-fn screen(app: HostProcess) -> Text {
-  var pane = tui.Pane.new(80, 24, 0)
-  _ = pane.push(app.terminal_output().bytes)
-  pane.frame(0).text().trim_end()
-}
-
-// Types the keys, and waits for the screen to end with the text.
-fn press(app: HostProcess, keys: Str, expected: Str) {
-  app.type_text(keys)
-  _ = becomes_true(1s, () => screen(app).ends_with(expected))
-  expect screen(app).last_bytes(expected.size) == expected
-}
-
-const up = "\u{1b}[A"
-const ctrl_c = "\u{3}"
-const ctrl_d = "\u{4}"
 
 test "at a terminal, names complete and commands can be recalled" with scenarios {
   with_tool(() => {

@@ -4,6 +4,7 @@ import server/scenarios {
   set_disk_fault, start_command, write_file,
 }
 import ./main
+import ./screens { ctrl_c, ctrl_d, press }
 
 const command = "--decisions decisions.csv specs.csv gauge.csv lot.csv"
 const headings = "test,decision,lower,upper,unit,note\n"
@@ -186,5 +187,68 @@ test "a file that something else has changed is left alone" with scenarios {
     // It's the contents that count.
     write_file("decisions.csv", undecided)
     send(app, "accept\ny\n", "Accepted IDD")
+  })
+}
+
+const too_wide = "No longer holds: the upper limit of IDD must be at most 2.3 uA, its spec maximum minus the guardband.\n"
+
+// Only GAIN's decision still holds.
+const outdated = "{headings}IDD,accepted,,2.4,uA,\nGAIN,set aside,,,,later\n"
+
+test "only a yes drops the decisions that no longer hold" with scenarios {
+  with_tool(() => {
+    write_file("decisions.csv", outdated)
+    for answer in ["n", "", "yeah", "accept"] {
+      expect run_command(command, input: "{answer}\ny\n") == CommandResult {
+        exit_code: 2,
+        stdout: "{too_wide}Drop 1 saved decision? [y/N] {answer}\n",
+        stderr: "guardband: no decision was dropped, and the decisions file is as it was\n",
+      }
+    }
+
+    unanswered = run_command(command)
+    expect unanswered.exit_code == 2 and unanswered.stdout == too_wide
+    expect read_file("decisions.csv") == outdated
+
+    expect run_command(command, input: " YES\n").exit_code == 0
+    expect read_file("decisions.csv")
+      == undecided.replace("GAIN,undecided,58,,dB,", "GAIN,set aside,58,,dB,later")
+  })
+}
+
+test "a file that's changed while I'm being asked is left alone" with scenarios {
+  with_tool(() => {
+    write_file("decisions.csv", outdated)
+    app = start_command(command)
+    expect becomes_true(1s, () => app.stdout() == too_wide)
+    write_file("decisions.csv", with_idd("accepted,,2.2,uA,"))
+    app.type_text("y\n")
+    expect app.wait_for_exit(1s) == 2 and not app.stdout().contains("Loaded")
+    expect read_file("decisions.csv") == with_idd("accepted,,2.2,uA,")
+  })
+}
+
+test "at any terminal, I'm asked about dropping, and a yes starts the review" with scenarios {
+  with_tool(() => {
+    write_file("decisions.csv", outdated)
+    app = start_command(
+      each("", "TERM=dumb ") + command,
+      has_piped_output: each(false, true),
+      has_terminal: true,
+    )
+    press(app, "", "minus the guardband.\nDrop 1 saved decision? [y/N]")
+    press(app, "y\r", "IDD>")
+    expect read_file("decisions.csv")?.contains("\nIDD,undecided,") == true
+  })
+}
+
+test "at a terminal, Enter, no, Ctrl-C and Ctrl-D all keep the file" with scenarios {
+  with_tool(() => {
+    write_file("decisions.csv", outdated)
+    app = start_command(command, has_piped_output: true, has_terminal: true)
+    press(app, "", "[y/N]")
+    app.type_text(each("\r", "n\r", ctrl_c, ctrl_d))
+    expect app.wait_for_exit(1s) == 2 and app.stdout() == ""
+    expect read_file("decisions.csv") == outdated
   })
 }

@@ -110,6 +110,8 @@ pub fn no_longer_holds(lapsed: Lapsed) -> Text {
   "No longer holds: {why}."
 }
 
+pub fn drop_question(count: Size) -> Text { "Drop {count.with_noun("saved decision")}?" }
+
 // Asks whether to accept these limits, and says what they'd cost.
 pub fn question(review: Review, test: Size, limits: Limits) -> Text {
   target = review.study.specs[test]
