@@ -7,8 +7,9 @@ import ./load { Failed }
 import ./review { Decision }
 import ./saved { Saved }
 
-// `seen` is what this run last read or wrote there. Nothing else is ever replaced.
-pub type DecisionsFile { path: Path, seen: Snapshot }
+// `seen` is what this run last read or wrote there, and nothing else is ever replaced. It only
+// differs from `last_saved` after a failed save that couldn't be undone.
+pub type DecisionsFile { path: Path, seen: Snapshot, last_saved: List<u8> }
 
 // Reads the file, which may be missing, and leaves it as it is.
 pub fn DecisionsFile.open(path: Path) -> DecisionsFile {
@@ -21,7 +22,7 @@ pub fn DecisionsFile.open(path: Path) -> DecisionsFile {
   }
 
   seen = file_changes.snapshot(path) catch e { fail Failed { message: e.unquoted() } }
-  DecisionsFile { path, seen }
+  DecisionsFile { path, last_saved: seen.bytes else [], seen }
 }
 
 pub fn DecisionsFile.rows(self) -> Map<Text, Saved> {
@@ -34,7 +35,39 @@ pub fn DecisionsFile.rows(self) -> Map<Text, Saved> {
 pub fn DecisionsFile.save(edit self, specs: [Spec], decisions: [Decision]) {
   require decisions.size == specs.size
 
+  // Another run may have saved the very same decision, which `undo` would take for this run's
+  // write.
+  found = file_changes.snapshot(@path) catch e { fail Failed { message: e.unquoted() } }
+  if found.bytes != @seen.bytes {
+    fail Failed { message: io.error(@path, :changed).unquoted() }
+  }
+
   contents = saved.written(specs, decisions).into_bytes()
-  @seen.replace_if_unchanged(@path, contents) catch e { fail Failed { message: e.unquoted() } }
+  @seen.replace_if_unchanged(@path, contents) catch e {
+    is_as_saved = e.reason is :changed or (@undo(contents) catch _ { false })
+    doubt = if is_as_saved { "" } else { ", and it may have been replaced all the same" }
+    fail Failed { message: "{e.unquoted()}{doubt}" }
+  }
+
   @seen = Snapshot { bytes: contents }
+  @last_saved = contents
 }
+
+// A save can fail after it has replaced the file, when the folder is synced. The file would then
+// have a decision that wasn't made. Returns false if it still has.
+fn DecisionsFile.undo(edit self, attempted: [u8]) -> Bool {
+  @notice_own_write(attempted)
+  if not @is_as_saved() {
+    @seen.replace_if_unchanged(@path, @last_saved) catch _ {}  // The next look says if it worked.
+    @notice_own_write(@last_saved)
+  }
+
+  @is_as_saved()
+}
+
+fn DecisionsFile.notice_own_write(edit self, contents: [u8]) {
+  found = file_changes.snapshot(@path)
+  if found.bytes is some(bytes) and bytes == contents { @seen = found }
+}
+
+fn DecisionsFile.is_as_saved(self) -> Bool { (@seen.bytes else []) == @last_saved }

@@ -1,7 +1,7 @@
 // These tests run the real main with --decisions, on a simulated machine.
 import server/scenarios {
-  CommandResult, HostProcess, becomes_true, read_file, read_file_bytes, remove_file, run_command,
-  set_disk_fault, start_command, write_file,
+  CommandResult, HostProcess, becomes_true, main_host, read_file, read_file_bytes, remove_file,
+  run_command, set_disk_fault, start_command, write_file,
 }
 import ./main
 import ./screens { ctrl_c, ctrl_d, press }
@@ -250,5 +250,59 @@ test "at a terminal, Enter, no, Ctrl-C and Ctrl-D all keep the file" with scenar
     app.type_text(each("\r", "n\r", ctrl_c, ctrl_d))
     expect app.wait_for_exit(1s) == 2 and app.stdout() == ""
     expect read_file("decisions.csv") == outdated
+  })
+}
+
+const doubt = ", and it may have been replaced all the same"
+
+// Asks to reopen IDD, which has been accepted, on a disk that `spoil` has made fail. Returns the
+// reply.
+fn reopen_while(spoil: fn()) -> Text {
+  app = start_review()
+  send(app, "accept\ny\n", "Accepted IDD")
+  spoil()
+  send(app, "reopen IDD\nhelp\n", "> help")
+  reply = app.stdout().cut_text("> reopen IDD\n").1?.lines().first() else panic("there's a reply")
+  if reply == "IDD is undecided." {
+    expect read_file("decisions.csv") == undecided
+  } else if not reply.ends_with(doubt) {
+    expect read_file("decisions.csv") == with_idd("accepted,,2.3,uA,")
+  }
+
+  // What it wrote itself is never taken for somebody else's change.
+  main_host().edit_disk(disk => { disk.failing_changes = [] })
+  send(app, "show IDD\nupper 2\ny\n", "Accepted IDD")
+  expect read_file("decisions.csv") == with_idd("accepted,,2,uA,")
+  reply
+}
+
+test "whichever step of a save fails, the file ends up as it was" with scenarios {
+  with_tool(() => {
+    steps = each(0..=12)
+    reply = reopen_while(() => main_host().edit_disk(disk => { disk.failing_changes = [steps] }))
+    expect not reply.ends_with(doubt)
+    if steps == 0 { expect reply.starts_with("Not saved, so nothing changed: ") }
+    if steps == 12 { expect reply == "IDD is undecided." }  // So no step was left out.
+  })
+}
+
+test "if a failed save can't be undone either, the reply says so" with scenarios {
+  with_tool(() => {
+    steps: List<Int> = [each(0..=6), each(0..=6)]
+    reply = reopen_while(() => main_host().edit_disk(disk => { disk.failing_changes = steps }))
+
+    // The sixth step of a save is the one that follows its rename.
+    if steps == [5, 0] { expect reply.ends_with(doubt) }
+    if steps[0] != 5 { expect not reply.ends_with(doubt) }
+  })
+}
+
+test "a failed save doesn't undo the same decision that another run has saved" with scenarios {
+  with_tool(() => {
+    app = start_review()
+    expect run_command(command, input: "accept\ny\n").exit_code == 0
+    main_host().edit_disk(disk => { disk.failing_changes = [0] })
+    send(app, "accept\ny\n", changed_reply)
+    expect read_file("decisions.csv") == with_idd("accepted,,2.3,uA,")
   })
 }
