@@ -1,7 +1,8 @@
 // These tests run the real main with --decisions, on a simulated machine.
+import tasks
 import server/scenarios {
-  CommandResult, HostProcess, becomes_true, main_host, read_file, read_file_bytes, remove_file,
-  run_command, set_disk_fault, start_command, write_file,
+  CommandResult, HostProcess, becomes_true, main_host, power_loss, read_file, read_file_bytes,
+  remove_file, run_command, set_disk_fault, start_command, write_file,
 }
 import ./main
 import ./screens { ctrl_c, ctrl_d, press }
@@ -304,5 +305,54 @@ test "a failed save doesn't undo the same decision that another run has saved" w
     main_host().edit_disk(disk => { disk.failing_changes = [0] })
     send(app, "accept\ny\n", changed_reply)
     expect read_file("decisions.csv") == with_idd("accepted,,2.3,uA,")
+  })
+}
+
+// A change to one test's row, with the lines that ask for it and the reply that says it was made.
+table Step | typed: Str                | told: Str           | before: Str                   | after: Str {
+  accept   | "accept VREF\ny\n"        | "Accepted VREF"     | "VREF,undecided,1.18,1.22,V," | "VREF,accepted,1.185,1.215,V,"
+  aside    | "show IDD\naside noisy\n" | "Set IDD aside"     | "IDD,undecided,,2.5,uA,"      | "IDD,set aside,,2.5,uA,noisy"
+  reopen   | "reopen GAIN\n"           | "GAIN is undecided" | "GAIN,accepted,60,,dB,"       | "GAIN,undecided,58,,dB,"
+}
+
+// No step touches this decision.
+const earlier_row = "ILEAK,accepted,,90,nA,"
+
+fn file_after(made: [Step]) -> Text {
+  rows = Step.all.map(step => if made.has(step) { step.after } else { step.before })
+  "{headings}{rows.join("\n")}\n{earlier_row}\n"
+}
+
+fn steps_told(output: Str) -> List<Step> { Step.all.filter(step => output.contains(step.told)) }
+
+test "however the program stops, the file is whole and has every decision that I was told of"
+    with scenarios {
+  with_tool(() => {
+    write_file("decisions.csv", file_after([]))
+    input = Step.all.map(step => step.typed).join("")
+    output = simulate(() => run_command(command, input: input)).stdout
+    power_loss()
+
+    left = read_file("decisions.csv") else panic("the file is lost")
+    made = Step.all.filter(step => left.contains(step.after))
+    expect left == file_after(made)
+    expect steps_told(output).all(step => made.has(step))
+
+    // Resuming saves what came back.
+    expect run_command(command).exit_code == 0
+    expect read_file("decisions.csv") == left
+  })
+}
+
+test "of several reviews at once, none loses a decision that another was told of" with scenarios {
+  with_tool(() => {
+    write_file("decisions.csv", file_after([]))
+    outputs = simulate(
+      only: [],
+      () => tasks.map(Step.all, step => run_command(command, input: step.typed).stdout),
+    )
+    told = steps_told(outputs.join(""))
+    expect not told.is_empty()
+    expect read_file("decisions.csv") == file_after(told)
   })
 }
