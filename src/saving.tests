@@ -7,7 +7,7 @@ import server/scenarios {
 import ./main
 import ./screens { ctrl_c, ctrl_d, press }
 
-const command = "--decisions decisions.csv specs.csv gauge.csv lot.csv"
+pub const command = "--decisions decisions.csv specs.csv gauge.csv lot.csv"
 const headings = "test,decision,lower,upper,unit,note\n"
 
 const lot = """
@@ -36,7 +36,7 @@ const undecided = """
 // The file in which only IDD is decided, and has this row.
 fn with_idd(row: Str) -> Text { undecided.replace("IDD,undecided,,2.5,uA,", "IDD,{row}") }
 
-fn with_tool(scene: fn()) {
+pub fn with_tool(scene: fn()) {
   scenarios.run(
     main.main,
     autostart: false,
