@@ -1,6 +1,6 @@
 // Compares all that a session prints with a plain model of SPEC.md and NOTES.md, which works in
 // whole tenths and shares no code with the program. Only the spacing of columns is ignored.
-import server/scenarios { run_command }
+import server/scenarios { read_file, run_command, write_file }
 import ./main
 
 const test_count = 4
@@ -257,12 +257,21 @@ fn Model.refusal(self, test: Int, window: Window) -> Text {
 }
 
 fn Model.new(tests: [Test], lots: [Lot]) -> Model {
-  var model = Model { tests: copy tests, rows: lots.flat_map(lot => lot.rows()) }
-  parts = counted(model.rows.size, "part")
-  model.print("Loaded {test_count} tests and {parts}. Type help for the commands.\n")
-  model.print(model.ranking(test_count))
-  model.go_to(model.ranked()[0])
-  model
+  Model { tests: copy tests, rows: lots.flat_map(lot => lot.rows()) }
+}
+
+// Everything from the "Loaded" line to the final table.
+fn Model.review(edit self, actions: [Action]) {
+  @print("Loaded {test_count} tests and {counted(@rows.size, "part")}. Type help for the commands.")
+  undecided = @ranked().filter(test => @verdicts[test] is :undecided)
+  if undecided.size < test_count {
+    @print("Resumed {counted(test_count - undecided.size, "decision")}.")
+  }
+
+  @print("\n{@ranking(test_count)}")
+  @go_to(undecided.first() else @ranked()[0])
+  for action in actions { @act(action) }
+  @print("\n{@summary()}")
 }
 
 fn Model.print(edit self, text: Str) { @transcript.add("{text}\n") }
@@ -406,22 +415,22 @@ fn unspaced_lines(text: Str) -> List<Text> {
   text.lines().map(line => line.words().list().join(" "))
 }
 
+fn expect_run(model: Model, lots: [Lot], options: Str, exit_code: Int) {
+  files = csv_files(model.tests, lots)
+  for (name, text) in files { write_file(name, text) }
+  result = run_command(options + files.map(file => file.0).join(" "), input: model.input)
+  expect result.exit_code == exit_code and (result.stderr == "") == (exit_code == 0)
+
+  printed = unspaced_lines(result.stdout)
+  expected = unspaced_lines(model.transcript)
+  for at, line in expected { expect printed.get(at) == line }
+  expect printed.size == expected.size
+}
+
 fn expect_session(tests: [Test], lots: [Lot], actions: [Action]) {
   var model = Model(tests, lots)
-  for action in actions { model.act(action) }
-  model.print("\n{model.summary()}")
-
-  files = csv_files(tests, lots)
-  on_disk = files.map(file => (file.0[..], file.1.bytes))
-  scenarios.run(main.main, autostart: false, files: on_disk, () => {
-    result = run_command(files.map(file => file.0).join(" "), input: model.input)
-    expect result.exit_code == 0 and result.stderr == ""
-
-    printed = unspaced_lines(result.stdout)
-    expected = unspaced_lines(model.transcript)
-    for at, line in expected { expect printed.get(at) == line }
-    expect printed.size == expected.size
-  })
+  model.review(actions)
+  scenarios.run(main.main, autostart: false, () => expect_run(model, lots, "", 0))
 }
 
 test "a session matches the model" (
@@ -478,4 +487,90 @@ test "a long session matches the model" with scenarios {
     :show(0),
     :list(none),
   ])
+}
+
+// What changes before a review is resumed. Some tests get a new spec or guardband. In the decisions
+// file, the rows start at another test, one may be in volts, and the last may be for an old test.
+data Overnight {
+  new_tests: [Test?; test_count],
+  first_row: Which,
+  in_volts: Which?,
+  has_old_test: Bool,
+}
+
+fn Overnight.order(self) -> List<Int> { all_tests.map(at => (@first_row + at) % test_count) }
+
+fn Overnight.unit(self, before: Model, test: Int) -> Text {
+  if @in_volts is some(edited) and edited == test { "V" } else { before.tests[test].unit() }
+}
+
+const no_change = Overnight {
+  new_tests: [none; test_count],
+  first_row: 0,
+  in_volts: none,
+  has_old_test: false,
+}
+
+fn Model.decisions_file(self, edits: Overnight) -> Text {
+  var text = "test,decision,lower,upper,unit,note\n"
+  for test in edits.order() {
+    (lower, upper) = @in_force(test)
+    text.add("T{test},{@verdicts[test].word()},{written(lower, "")},{written(upper, "")},")
+    text.add(
+      "{edits.unit(self, test)},{if @verdicts[test] is :set_aside(note) { note } else { "" }}\n"
+    )
+  }
+
+  if edits.has_old_test { text + "T9,accepted,0,1,,\n" } else { text }
+}
+
+// Takes over the decisions that still hold. Returns false if the review doesn't start.
+fn Model.resume(edit self, before: Model, overnight: Overnight, answer: Answer) -> Bool {
+  var reasons = List<Text>()
+  for test in overnight.order() {
+    window = before.accepted(test)
+    (was_in, is_in) = (overnight.unit(before, test), Text(@tests[test].unit()))
+    if window is not none and was_in == "V" and is_in == "mV" {
+      reasons.push("T{test} was accepted in V, but its spec is in mV")
+    } else if window is some(limits) and not is_allowed(limits, @proposed(test)) {
+      reasons.push(@refusal(test, limits))
+    } else {
+      @verdicts[test] = before.verdicts[test]
+    }
+  }
+
+  if overnight.has_old_test { reasons.push("T9 isn't in the specs") }
+  if reasons.is_empty() { return true }
+
+  for reason in reasons { @print("No longer holds: {reason}.") }
+  @input.add("{answer.typed}\n")
+  @print("Drop {counted(reasons.size, "saved decision")}? [y/N] {answer.typed}")
+  answer.is_yes
+}
+
+test "a review that's saved and resumed matches the model" (
+  tests: [Test; test_count],
+  lot: Lot,
+  first_day: List<Action>,
+  overnight: Overnight,
+  answer: Answer,
+  second_day: List<Action>,
+) with scenarios {
+  // Starting with the proposals accepted leaves more to resume.
+  var first = Model(tests, [lot])
+  first.review([Action.accept(0, :y), :accept(1, :y), :accept(2, :y)] + first_day)
+
+  var second = Model(all_tests.map(test => overnight.new_tests[test] else tests[test]), [lot])
+  has_started = second.resume(first, overnight, answer)
+  if has_started { second.review(second_day) }
+
+  scenarios.run(main.main, autostart: false, () => {
+    expect_run(first, [lot], "--decisions saved ", 0)
+    expect read_file("saved") == first.decisions_file(no_change)
+
+    edited = first.decisions_file(overnight)
+    write_file("saved", edited)
+    expect_run(second, [lot], "--decisions saved ", if has_started { 0 } else { 2 })
+    expect read_file("saved") == if has_started { second.decisions_file(no_change) } else { edited }
+  })
 }
