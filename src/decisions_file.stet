@@ -7,6 +7,9 @@ import ./load { Failed }
 import ./review { Decision }
 import ./saved { Saved }
 
+// The umask decides who may read a new file, since it's meant to be passed on to the tester.
+const new_file_mode = 0o666
+
 // `seen` is what this run last read or wrote there, and nothing else is ever replaced. It only
 // differs from `last_saved` after a failed save that couldn't be undone.
 pub type DecisionsFile { path: Path, seen: Snapshot, last_saved: List<u8> }
@@ -43,7 +46,7 @@ pub fn DecisionsFile.save(edit self, specs: [Spec], decisions: [Decision]) {
   }
 
   contents = saved.written(specs, decisions).into_bytes()
-  @seen.replace_if_unchanged(@path, contents) catch e {
+  @seen.replace_if_unchanged(@path, contents, new_file_mode) catch e {
     is_as_saved = e.reason is :changed or (@undo(contents) catch _ { false })
     doubt = if is_as_saved { "" } else { ", and it may have been replaced all the same" }
     fail Failed { message: "{e.unquoted()}{doubt}" }

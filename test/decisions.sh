@@ -1,6 +1,7 @@
 #!/bin/sh
 # Keeps decisions on a real disk: through a kill, behind a link, and for 100,000 tests.
 set -eu
+umask 022
 
 printf 'test,min,max\nVOUT,0,10\n' > specs.csv
 printf 'test,repeatability\nVOUT,1\n' > gauge.csv
@@ -20,6 +21,12 @@ wait "$review" 2> /dev/null || true
 exec 3>&- 4<&-
 [ -L link.csv ]
 [ "$(tail -n 1 kept/real.csv)" = 'VOUT,accepted,1,9,,' ]
+
+# A new file gets the usual permissions, and one that exists keeps its own.
+ls -l kept/real.csv | grep -q '^-rw-r--r--'
+chmod 600 kept/real.csv
+"$PROGRAM" --decisions link.csv specs.csv gauge.csv lot.csv < /dev/null > out
+ls -l kept/real.csv | grep -q '^-rw-------'
 
 # None of these can keep decisions, and a pipe mustn't be waited on.
 for file in commands kept /dev/null lot.csv; do
