@@ -37,6 +37,22 @@ pub fn DecisionsFile.rows(self) -> Map<Text, Saved> {
 // Replaces the whole file, so that a crash leaves the old one or the new one.
 pub fn DecisionsFile.save(edit self, specs: [Spec], decisions: [Decision]) {
   require decisions.size == specs.size
+  claim never uses files except [files.read, Snapshot.replace_if_unchanged]
+
+  // It only replaces what this run last read or wrote, or else its own failed write.
+  claim before Snapshot.replace_if_unchanged(expected, _, _, _) {
+    expected.bytes == (old @seen).bytes
+      or any Snapshot.replace_if_unchanged(_, _, attempted, _) failed _ {
+        expected.bytes == attempted
+      }
+  }
+
+  // It never reports a save that didn't happen.
+  claim if succeeds {
+    any Snapshot.replace_if_unchanged(_, _, contents, _) returned _ {
+      contents == saved.written(specs, decisions).bytes and @seen.bytes == contents
+    }
+  }
 
   // Another run may have saved the very same decision, which `undo` would take for this run's
   // write.

@@ -45,6 +45,34 @@ claim before Review.accept(_, test, limits) {
     and choice.is_for(test, :accepted(limits))
 }
 
+// Decisions only come back, are made and are saved in the functions whose claims say when.
+claim never uses Review.resume except [resume]
+claim never uses Session.decide except [save_and_decide]
+claim never uses DecisionsFile.save except [resume, save_and_decide]
+claim never uses files except [files.read, DecisionsFile.save]
+
+// A decision is only saved or made if the latest line asked for it, and limits only after a yes.
+claim before save_and_decide(_, _, choice) {
+  last Session.run(_, _) returned reply and match reply {
+    :decide(asked) => asked == choice and choice.decision is not :accepted(_)
+    :confirm(question, asked) =>
+      asked == choice and last Dialog.confirm(_, answered) returned true and answered == question
+    :say(_) | :finish => false
+  }
+}
+
+// With --decisions, the review is given a file.
+claim before converse(_, _, file) {
+  every cli.read<Options>(_, _, _, _, _) returned options {
+    (file is none) == (options.decisions is none)
+  }
+}
+
+// It then starts from what was resumed, or else its first save would lose that.
+claim before converse(session, _, file) {
+  file is none or last resume returned review and review == session.review
+}
+
 // No line is carried out twice, which for `aside` would decide a second test.
 claim before Session.run(_, _) {
   after Session.run(_, _) returned _ { Dialog.read_command called }
@@ -65,7 +93,27 @@ spec fn is_nothing_skipped() -> Bool {
 // Returns the reply. A decision is only made once it has been saved, so a failure has nothing to
 // undo.
 fn save_and_decide(edit session: Session, edit file: DecisionsFile?, choice: Choice) -> Text {
+  require choice.test < session.review.decisions.size
   proved require session.allows(choice)
+  claim (file is none) == (old file is none)
+
+  // Either the save failed and nothing has changed, or the decision was made.
+  claim if DecisionsFile.save failed _ {
+    session == old session and result.starts_with("Not saved, so nothing changed: ")
+  } else {
+    session.review.is_only_change(old session.review, choice.test, choice.decision)
+  }
+
+  claim if choice.decision is :accepted(_) {
+    Review.accept returned _ or DecisionsFile.save failed _
+  }
+
+  // What's saved is exactly the decisions that the engineer is then left with.
+  claim every DecisionsFile.save(_, specs, decisions) returned _ {
+    specs == session.review.study.specs and decisions == session.review.decisions
+  }
+
+  claim before Session.decide(_, _) { old file is none or DecisionsFile.save returned _ }
 
   if edit file is some(kept) {
     var decisions = copy session.review.decisions
@@ -79,6 +127,9 @@ fn save_and_decide(edit session: Session, edit file: DecisionsFile?, choice: Cho
 }
 
 fn converse(edit session: Session, edit dialog: Dialog, edit file: DecisionsFile?) {
+  // If there's a file, every decision goes through it.
+  claim before save_and_decide(_, kept, _) { (kept is none) == (old file is none) }
+
   // No question is dropped, or put off until after the next prompt.
   claim is_nothing_skipped()
   claim before Dialog.read_command(_, _, _) { is_nothing_skipped() }
@@ -108,12 +159,47 @@ fn converse(edit session: Session, edit dialog: Dialog, edit file: DecisionsFile
 
 // Anything but a yes is a no, even a signal or input that can't be read.
 fn agrees_to_drop(lapsed: [Lapsed], dialog: Dialog) -> Bool {
+  claim if result {
+    Dialog.confirm(_, views.drop_question(lapsed.size)) returned true
+  }
+
+  claim before Dialog.confirm(_, _) {
+    every decision in lapsed { Dialog.say(_, views.no_longer_holds(decision)) called }
+  }
+
   for decision in lapsed { dialog.say(views.no_longer_holds(decision)) }
   shield_from_ctrl_c(() => dialog.confirm(views.drop_question(lapsed.size))) catch _ { false }
 }
 
+spec fn is_drop_agreed(name: Str) -> Bool {
+  any agrees_to_drop(lapsed, _) returned true {
+    any dropped in lapsed { dropped.name == name }
+  }
+}
+
 // Brings back the file's decisions, and writes it for the first time.
 fn resume(take study: Study, edit file: DecisionsFile, dialog: Dialog) -> Review {
+  // Nothing is written unless every saved decision is kept, or the engineer agreed to drop it.
+  claim before DecisionsFile.save(_, specs, decisions) {
+    last DecisionsFile.rows(_) returned rows and every name, row in rows {
+      row.decision is :undecided
+        or (any test, target in specs { target.name == name and decisions[test] == row.decision })
+        or is_drop_agreed(name)
+    }
+  }
+
+  // The limits that count as confirmed are those in the file.
+  claim before Review.resume(_, rows) {
+    last DecisionsFile.rows(_) returned in_file and identical(in_file, rows)
+  }
+
+  // The review starts with just what has been written.
+  claim if succeeds {
+    any DecisionsFile.save(_, specs, decisions) returned _ {
+      specs == result.study.specs and decisions == result.decisions
+    }
+  }
+
   rows = file.rows()
   lapsed = saved.lapsed(study.specs, rows)
   if not lapsed.is_empty() and not agrees_to_drop(lapsed, dialog) {

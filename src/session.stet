@@ -47,7 +47,7 @@ pub fn Session.run(edit self, line: Str) -> Reply {
   // No command decides anything by itself, and limits can only be put up to be confirmed.
   claim Review.accept never called
   claim @review == old @review
-  claim if result is :decide(choice) { @allows(choice) and choice.decision is not :accepted(_) }
+  claim if result is :decide(choice) { choice.decision is not :accepted(_) }
 
   // It only asks about limits that can be accepted, and the question is about those same limits.
   claim if result is :confirm(question, choice) {
@@ -65,8 +65,10 @@ pub fn Session.run(edit self, line: Str) -> Reply {
 
 // Makes the decision, and moves on, or goes to the test if it was reopened.
 pub fn Session.decide(edit self, choice: Choice) -> Text {
+  require choice.test < @review.decisions.size
   proved require @allows(choice)
   claim Review.accept never failed
+  claim if choice.decision is :accepted(_) { Review.accept returned _ }
   claim @review.is_only_change(old @review, choice.test, choice.decision)
   claim if choice.decision is :undecided {
     @current == choice.test

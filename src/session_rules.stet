@@ -58,8 +58,8 @@ pub spec fn Choice.is_for(self, test: Int, decision: Decision) -> Bool {
 }
 
 pub spec fn Session.allows(self, choice: Choice) -> Bool {
-  target = @review.study.specs.get(choice.test) else return false
-  if choice.decision is :accepted(limits) { is_acceptable(limits, target) } else { true }
+  :accepted(limits) = choice.decision else return true
+  @review.study.specs.get(choice.test) is some(target) and is_acceptable(limits, target)
 }
 
 // The console is at the next undecided test, or still at this one if there's none.
