@@ -41,12 +41,46 @@ matches at that length, the current test is set aside.
 Tab completes commands and test names, so `slp` and Tab gives `show IDD_SLEEP`. Up and Ctrl-R recall
 this session's commands, and Ctrl-C drops the line or the question.
 
-Nothing is saved. To keep the final table, add `> decisions.txt`, and the rest stays on the screen.
+To keep the final table, add `> decisions.txt`, and the rest stays on the screen.
 Commands can also be piped in, with a line for each confirmation, and the output is then a transcript:
 
     printf 'accept VREF\ny\n' | tmp/guardband sample/specs.csv sample/gauge.csv sample/lot_*.csv
 
-## The files
+## Saving and resuming
+
+Nothing is saved unless you name a file for the decisions:
+
+    tmp/guardband --decisions decisions.csv sample/specs.csv sample/gauge.csv sample/lot_*.csv
+
+It's UTF-8 CSV with a row for every test, in the specs' order, and the limits that are in force:
+
+    test,decision,lower,upper,unit,note
+    VREF,accepted,1.1888,1.2112,V,
+    IDD,set aside,,2.5,uA,"noisy, redo"
+    GAIN,undecided,58,,dB,
+
+It's written at the start, and before the reply to each acceptance, `aside` and `reopen`. If that
+fails, the reply is `Not saved, so nothing changed: ` and the reason, and you stay where you were. A
+save also fails if something else has changed the file's contents, so quit and resume to pick those
+up. Two consoles on one machine take turns, but an editor's save in the very instant that the file is
+replaced can be lost.
+
+Run the same command to resume, at the highest ranked undecided test. A missing or empty file starts
+afresh. The rows may be in any order, and a test that's left out is undecided. Limits and units are
+read only from accepted rows, and notes only from rows set aside. Saved limits count as confirmed, and
+stay as they are if the guardband has shrunk. Yields and the ranking come from today's inputs.
+
+A decision no longer holds if its test isn't in the specs, if it was accepted in another unit than the
+spec's, or if its limits would be refused today:
+
+    No longer holds: the upper limit of IDD must be at most 2.2 uA, its spec maximum minus the guardband.
+    Drop 1 saved decision? [y/N]
+
+Anything but a yes exits with 2, and leaves the file untouched. So does a bad file, such as one with
+any other headings, a test listed twice, an unknown decision, an accepted limit that isn't a number,
+or a row set aside with no note.
+
+## The input files
 
 All are UTF-8 CSV with a heading row, and other columns are ignored. sample/ has made-up ones.
 
@@ -96,8 +130,9 @@ The ranking and the walk:
 - The ranking has every test once, and never puts one above another that loses more yield. That loss
   is the number of parts within the test's spec that its proposed limits reject. Tied tests keep the
   order of the specs.
-- The session starts at the top. After `next`, or once a test is accepted or set aside, it's at the
-  nearest undecided test down the ranking, going round from the top, if there's one left.
+- The session starts at the highest ranked undecided test, or else at the top. After `next`, or once
+  a test is accepted or set aside, it's at the nearest undecided test down the ranking, going round
+  from the top, if there's one left.
 
 Commands:
 
@@ -108,7 +143,7 @@ Commands:
 - No line changes the decisions of two tests. A refusal, a mistake or a command that only looks
   changes none.
 - A refused `aside` changes no decision, and leaves you at the same test. Any other sets the current
-  test aside. Which notes are refused is only tested.
+  test aside, unless that can't be saved. Which notes are refused is only tested.
 
 Confirmation:
 
@@ -117,22 +152,39 @@ Confirmation:
   next prompt. The question is printed or handed to the line editor, unless the terminal or the input
   fails, or piped input ends before the answer. Splitting a line into words and reading its numbers
   are only tested.
-- Limits are accepted only after a yes to the latest question, and they're the test and the limits
-  that the latest line asked for and that the question was written from. That its wording shows them
-  correctly is only tested.
-- Each yes is followed by an acceptance, which the guardband never refuses, and no yes serves twice.
+- Apart from those that are resumed, limits are accepted only after a yes to the latest question, and
+  they're the test and the limits that the latest line asked for and that the question was written
+  from. That its wording shows them correctly is only tested.
+- Each yes to limits is followed by an acceptance, which the guardband never refuses, or by a save
+  that fails. No yes serves twice.
 - Without the line editor, a yes is y or yes in any case, and nothing else. With it, the editor's
   own prompt reads the answer, and that's only tested.
+
+Saving and resuming, from the file's rows as they were read to the decisions that are handed over to
+be written:
+
+- With `--decisions`, a decision is made only after a save has succeeded, and that save has exactly the
+  decisions that you're left with. If it fails, you're at the same test with the same decisions.
+- Each test resumes with its saved decision if that still holds, and is otherwise undecided. Resumed
+  limits obey today's spec and guardband, and weren't accepted in a unit that contradicts the spec's.
+- The first save keeps every saved decision, unless it was listed as no longer holding and you said yes
+  to dropping it. That the list has no others, and its wording and order, are only tested.
+- The file is only written by asking Stet's library to replace contents that this run last read or
+  wrote. Keeping track of those after a failed save, and undoing that save, are only tested.
 
 ## What's only tested
 
 Apart from the above: reading the files, numbers, commands and answers, matching fragments and notes
 to names, completion and history, and everything that's printed, including which yield goes in which
-column and the rounding of percentages.
+column and the rounding of percentages. So is the decisions file's text, that it reads back exactly,
+and that it's whole and has every decision that you were told of, however the program stops.
 
 Generated sessions, with four tests and up to three lots, are compared word for word with a plain
-model: the ranking, each card, refusal and question, the final table and the total. Keys are tried on
-a simulated terminal. Scripts give the built program 500 tests on 10,000 parts, and 10,000 lots.
+model: the ranking, each card, refusal and question, the final table and the total. So are sessions
+that are saved and then resumed with changed inputs, along with their files. Keys are tried on a
+simulated terminal, and saving is tried with kills, power cuts, a failing disk and three consoles at
+once. Scripts give the built program 500 tests on 10,000 parts, 10,000 lots, and 100,000 saved
+decisions.
 
 ## What's checked as it runs
 
