@@ -1,8 +1,14 @@
 # Notes
 
 ## Open questions
-- **Do the decisions file's headings in another order count as "other headings"?** For now they do, and
-  the file is refused. Their case, and spaces around them, are ignored as in the specs.
+- **With `--digits`, what if the nearest number is outside the guardband?** A lower limit of 1.1849 is
+  nearest to 1.18, which rule 1 forbids. So it goes to the nearest number that's allowed, 1.19. In
+  effect a lower limit always rounds up and an upper one down, as in all of the ticket's examples.
+- **What if the guardband allows some limits, but no number with N digits?** With `--digits 1`, 1.1888
+  to 1.2112 would become 2 to 1. For now both limits are proposed unrounded, and the card says so.
+- **Should `lower` or `upper` be refused if it crosses the rounded side that it leaves as proposed?** For
+  now it is, like any crossed limits: `lower 1.2111` against a proposed 1.21. That takes a typed limit
+  with more than N digits, and `limits 1.2111 1.2111` is still allowed.
 
 ## Rules that must always hold
 1. No lower limit that I accept is below the spec minimum plus the guardband, and no upper limit is
@@ -25,12 +31,17 @@
 12. A resumed limit obeys today's spec and guardband, just as a typed one does.
 13. A saved decision is never lost or changed, unless I change it or agree to drop it.
 14. If a decision can't be saved, I stay at the same test with the same decisions.
+15. The proposed limits on a test's card are the ones that its rank is worked out from, and the ones
+    that `accept` asks about.
+16. `--digits` never changes a limit that I typed or saved, or whether it's allowed.
 
 ## Other rules
 - The guardband is the repeatability itself, and not a multiple of it. A floor that guards by three
   sigma has to put three sigma in the gauge study.
 - A repeatability that has been rounded up is the guardband everywhere, including on the card. A
   negative one is refused, however small.
+- With `--digits`, a refusal still gives the allowed bound with all its digits. A test whose guardband
+  leaves no room has its proposed limits rounded inward like any other, so they stay crossed.
 - A good part is one that's within this test's spec, whatever it does on the others.
 - A part that a test didn't measure is in the count of parts, but not among those within that test's
   limits. In the total, a part passes if it has a measurement and none of its measurements is outside
@@ -69,8 +80,10 @@
 - The decisions file is written with LF line ends and no byte-order mark, and its cells are as they
   stand, so a spreadsheet may take a note that starts with = for a formula. Every row gets the spec's unit.
 - A decisions file with nothing but white space is empty. One that's a pipe or a device is refused.
+- A decisions file with its headings in another order is refused. Their case, and spaces around them,
+  are ignored as in the specs.
 - A decision's word has to be in lower case. `none` isn't a number there, and nor is a limit with more
-  than 21 places. A saved limit may be as large as a spec limit plus a guardband, so below 2e15.
+  than 21 places. A saved limit may be as large as a rounded proposal, so up to and including 2e15.
 - A saved note comes back even if it starts with another test's name.
 - An undecided row for a test that isn't in the specs is dropped without a question.
 - `aside` and `reopen` save even if the decision is the same as before, and so they can fail then too.
