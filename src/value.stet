@@ -13,6 +13,9 @@ pub type Value = distinct i128
 // A spec limit, a guardband or a typed limit. The sum of two always fits in a Value.
 pub type Figure = Value where -Value(figure_end) < it < Value(figure_end)
 
+// How many significant digits the tester's limit table takes.
+pub type Digits = Int where 1 <= it <= 15
+
 pub const figure_form = "a number with at most 15 digits before the point and 21 after"
 pub const rounded_form = "a number with at most 15 digits before the point, once rounded"
 
@@ -49,6 +52,30 @@ pub fn Value.rounded_up(self) -> Figure? {
 
   units = i128(try Figure.of(self))
   Figure.of(Value(units + (-units).floor_mod(10)))
+}
+
+// The smallest number of this many significant digits that isn't below this one.
+pub fn Value.up_to_digits(self, digits: Digits) -> Value {
+  units = i128(self)
+  Value(units + (-units).floor_mod(last_place(units, digits)))
+}
+
+// The largest number of this many significant digits that isn't above this one.
+pub fn Value.down_to_digits(self, digits: Digits) -> Value {
+  units = i128(self)
+  Value(units - units.floor_mod(last_place(units, digits)))
+}
+
+// What a 1 in the last of the significant digits is worth.
+fn last_place(units: i128, digits: Digits) -> i128 {
+  too_long = Int(10).pow(digits)
+  var kept = units.abs(), place: i128 = 1
+  while kept >= too_long {
+    kept /= 10
+    place *= 10
+  }
+
+  place
 }
 
 // `digits` has no zero at either end, and its last digit stands for 10 to the power of `scale`.

@@ -58,3 +58,43 @@ test "a measurement compares with a figure as the written numbers do" (
   expect (measured(reading) > figure(limit)) == (order > 0)
   expect decimal.Unbounded.read(figure(limit).text()) == exact_limit
 }
+
+test "a number lies between its neighbors of so many digits" {
+  (number, below, above) = each(
+    ("1.18883217", "1.18", "1.19"),
+    ("9.9996", "9.99", "10"),
+    ("10.004", "10", "10.1"),
+    ("16124322", "16100000", "16200000"),
+    ("-4.625", "-4.63", "-4.62"),
+    ("-9.9996", "-10", "-9.99"),
+    ("1001e-21", "1e-18", "1.01e-18"),
+  )
+  expect figure(number).down_to_digits(3) == figure(below)
+  expect figure(number).up_to_digits(3) == figure(above)
+}
+
+test "a number that's short enough isn't rounded" {
+  number = figure(each("0", "1e-21", "-999", "1000", "0.00125", "1e14"))
+  digits = each(3, 15)
+  expect number.down_to_digits(digits) == number and number.up_to_digits(digits) == number
+}
+
+// Up to 36 digits, as many as a Figure has. The expected numbers are made by cutting the text.
+test "rounding cuts the written digits, or adds one to the last that's kept" (
+  first_half: u64,
+  second_half: u64,
+  digits: Digits,
+) {
+  written = "{first_half}{second_half}".trim_prefix("0").first_bytes(36)
+  kept = written.first_bytes(digits).to_int() else panic("those are digits")
+  cut = written[min(digits, written.size)..]
+  carry = if cut.bytes.all(digit => digit == '0') { 0 } else { 1 }
+  toward_zero = measured("{kept}e{cut.size - 21}")
+  away_from_zero = measured("{kept + carry}e{cut.size - 21}")
+
+  number = figure("{written}e-21")
+  expect number.down_to_digits(digits) == toward_zero
+  expect number.up_to_digits(digits) == away_from_zero
+  expect (-number).up_to_digits(digits) == -toward_zero
+  expect (-number).down_to_digits(digits) == -away_from_zero
+}
