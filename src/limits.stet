@@ -1,5 +1,5 @@
 // A test's spec, its guardbanded limits, and the rule for which limits may be accepted.
-import ./value { Figure, Value }
+import ./value { Digits, Figure, Value }
 
 // A side that's none has no limit.
 pub data Limits { lower: Value?, upper: Value? }
@@ -48,6 +48,10 @@ pub fn Limits.passes(self, measurement: Value) -> Bool {
   true
 }
 
+fn Limits.is_crossed(self) -> Bool {
+  @lower is some(lower) and @upper is some(upper) and lower > upper
+}
+
 pub fn Spec.limits(self) -> Limits {
   claim result.lower == @min and result.upper == @max
 
@@ -55,7 +59,7 @@ pub fn Spec.limits(self) -> Limits {
 }
 
 // The widest limits that the guardband allows. They cross if it takes up more than the whole spec.
-pub fn Spec.proposed(self) -> Limits {
+pub fn Spec.widest(self) -> Limits {
   claim if @min is some(minimum) {
     result.lower == minimum + @guardband
   } else {
@@ -74,20 +78,34 @@ pub fn Spec.proposed(self) -> Limits {
   }
 }
 
+// The widest limits of this many digits that the guardband allows. Each is the nearest such number,
+// unless that's too wide. If the guardband has room, but not for any such number, they aren't
+// rounded.
+pub fn Spec.proposed(self, digits: Digits?) -> Limits {
+  widest = @widest()
+  count = digits else return widest
+  rounded = Limits {
+    lower: widest.lower?.up_to_digits(count),
+    upper: widest.upper?.down_to_digits(count),
+  }
+
+  if rounded.is_crossed() and not widest.is_crossed() { widest } else { rounded }
+}
+
 pub fn Spec.refusal(self, limits: Limits) -> Refusal? {
   claim (result is none) == is_acceptable(limits, self)
   claim match result {
     some(:no_room(lowest, highest)) => lowest > highest
-      and @proposed() == Limits { lower: lowest, upper: highest }
+      and @widest() == Limits { lower: lowest, upper: highest }
     some(:lower_too_wide(lowest)) =>
-      not is_lower_guarded(limits.lower, self) and @proposed().lower == lowest
+      not is_lower_guarded(limits.lower, self) and @widest().lower == lowest
     some(:upper_too_wide(highest)) =>
-      not is_upper_guarded(limits.upper, self) and @proposed().upper == highest
+      not is_upper_guarded(limits.upper, self) and @widest().upper == highest
     some(:crossed) => is_lower_guarded(limits.lower, self) and is_upper_guarded(limits.upper, self)
     none => true
   }
 
-  widest = @proposed()
+  widest = @widest()
   if widest.lower is some(lowest) and widest.upper is some(highest) and lowest > highest {
     return :no_room(lowest, highest)
   }
@@ -100,9 +118,7 @@ pub fn Spec.refusal(self, limits: Limits) -> Refusal? {
     return :upper_too_wide(highest)
   }
 
-  if limits.lower is some(lower) and limits.upper is some(upper) and lower > upper {
-    return :crossed
-  }
+  if limits.is_crossed() { return :crossed }
 
   none
 }

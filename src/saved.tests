@@ -33,7 +33,7 @@ fn read_back(target: Spec, decision: Decision) -> Decision? {
 test "the largest and smallest proposed limits read back" {
   figure = each("999999999999999.999999999999999999999", "1e-21")
   target = each(spec_of("A", figure, "", figure), spec_of("A", "", "-{figure}", figure))
-  expect read_back(target, :accepted(target.proposed())) == :accepted(target.proposed())
+  expect read_back(target, :accepted(target.proposed(none))) == :accepted(target.proposed(none))
 }
 
 fn expect_note_reads_back(typed: Str) {
@@ -64,7 +64,7 @@ test "any name and unit that load read back" (name: Text, unit: Text) {
     return
   }
 
-  decision = Decision.accepted(loaded[0].proposed())
+  decision = Decision.accepted(loaded[0].proposed(none))
   expect inputs.read_decisions(written(loaded, [decision])).get(loaded[0].name)
     == Saved { decision, unit: loaded[0].unit }
 }

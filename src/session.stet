@@ -101,7 +101,7 @@ fn Session.carry_out(edit self, command: Command) -> Reply {
   match command {
     :accept(typed) => {
       test = @find(typed)
-      @offer(test, @review.study.specs[test].proposed())
+      @offer(test, @review.study.proposed(test))
     }
     :lower(lower) => @offer(@current, Limits { ..@starting_limits(), lower })
     :upper(upper) => @offer(@current, Limits { ..@starting_limits(), upper })
@@ -135,7 +135,7 @@ fn Session.offer(self, test: Size, limits: Limits) -> Reply {
 // When only one limit is typed, the other comes from these.
 fn Session.starting_limits(self) -> Limits {
   if @review.decisions[@current] is :accepted(accepted) { return accepted }
-  @review.study.specs[@current].proposed()
+  @review.study.proposed(@current)
 }
 
 fn Session.move_on_from(edit self, decided: Size) -> Text {

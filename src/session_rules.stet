@@ -33,7 +33,7 @@ spec fn Session.subject(self, command: Command) -> Size? {
 // The limits that a command asks for. A side that `lower` or `upper` leaves out stays as it was
 // accepted, or else as proposed.
 spec fn Session.typed_limits(self, test: Size, command: Command) -> Limits {
-  proposed = @review.study.specs[test].proposed()
+  proposed = @review.study.proposed(test)
   kept = if @review.decisions[test] is :accepted(accepted) { accepted } else { proposed }
   match command {
     :lower(lower) => Limits { lower, upper: kept.upper }

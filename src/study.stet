@@ -1,12 +1,13 @@
 // The tests and the measured parts, and the yields that follow from them. A test is named by its
 // position in `specs`.
 import ./limits { Limits, Spec, is_within }
-import ./value { Value }
+import ./value { Digits, Value }
 
 // One part's measurement on each test, or none where it wasn't measured.
 pub data Part { measurements: List<Value?> }
 
-pub data Study { specs: List<Spec>, parts: List<Part> }
+// `digits` is how many the proposed limits are rounded to, or none to leave them exact.
+pub data Study { specs: List<Spec>, parts: List<Part>, digits: Digits? = none }
   where every part in parts { part.measurements.size == specs.size }
 
 // The fraction `passing / parts`, kept as counts so that nothing is rounded until it's printed.
@@ -46,6 +47,13 @@ fn Part.passes_all(self, limits: [Limits]) -> Bool {
   }
 
   @measurements.any(measurement => measurement is not none)
+}
+
+// The ranking, the card and the commands all get a test's proposed limits here.
+pub fn Study.proposed(self, test: Size) -> Limits {
+  require test < @specs.size
+
+  @specs[test].proposed(@digits)
 }
 
 pub fn Study.yield_at(self, test: Size, limits: Limits) -> Yield {
@@ -96,16 +104,15 @@ pub fn Study.ranking(self) -> List<Loss> {
 pub spec fn Study.is_yield_loss(self, loss: Loss) -> Bool {
   target = @specs.get(loss.test) else return false
   loss.lost
-    == @count_within(loss.test, target.limits()) - @count_within(loss.test, target.proposed())
+    == @count_within(loss.test, target.limits()) - @count_within(loss.test, @proposed(loss.test))
 }
 
 fn Study.loss(self, test: Size) -> Loss {
   require test < @specs.size
   claim result.test == test and @is_yield_loss(result)
 
-  target = @specs[test]
-  at_spec = @yield_at(test, target.limits())
-  at_proposed = @yield_at(test, target.proposed())
+  at_spec = @yield_at(test, @specs[test].limits())
+  at_proposed = @yield_at(test, @proposed(test))
   Loss { test, lost: at_spec.passing - at_proposed.passing }
 }
 
@@ -116,6 +123,6 @@ pub proof fn loss_is_good_parts_rejected(study: Study, loss: Loss) {
   spec target = study.specs[loss.test]
   claim loss.lost == study.parts.count(
     part => is_measured_within(part, loss.test, target.limits())
-      and not is_measured_within(part, loss.test, target.proposed())
+      and not is_measured_within(part, loss.test, study.proposed(loss.test))
   )
 }

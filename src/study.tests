@@ -14,6 +14,13 @@ test "the costliest test comes first" {
     == [Loss { test: 2, lost: 3 }, Loss { test: 1, lost: 1 }, Loss { test: 0, lost: 0 }]
 }
 
+test "the ranking is worked out from the rounded limits" {
+  exact = study_of([spec_of("A", "0", "9", "1"), spec_of("B", "0", "9", "1.1")], ["0,1.5", "5,7.5"])
+  expect exact.ranking() == [Loss { test: 0, lost: 1 }, Loss { test: 1, lost: 0 }]
+  expect Study { ..exact, digits: 1 }.ranking()
+    == [Loss { test: 1, lost: 2 }, Loss { test: 0, lost: 1 }]
+}
+
 test "tied tests keep their order" {
   tied = study_of([spec_of("B", "0", "9", "1"), spec_of("A", "0", "9", "1")], ["0,9"])
   expect tied.ranking().map(loss => loss.test) == [0, 1]
@@ -27,7 +34,7 @@ test "a guardband that leaves no room loses every good part" {
 test "the total counts a part once, however many tests reject it" {
   sample = three_tests()
   expect sample.total_yield(sample.specs.map(target => target.limits())).passing == 4
-  expect sample.total_yield(sample.specs.map(target => target.proposed())).passing == 1
+  expect sample.total_yield(sample.specs.map(target => target.proposed(none))).passing == 1
 }
 
 test "a part with no measurement at all never passes" {

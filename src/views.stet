@@ -27,7 +27,7 @@ pub fn ranking(review: Review, max_rows: Size) -> Text {
       target.name,
       loss.lost.with_commas(),
       percent(review.study.yield_at(loss.test, target.limits())),
-      percent(review.study.yield_at(loss.test, target.proposed())),
+      percent(review.study.yield_at(loss.test, review.study.proposed(loss.test))),
       review.decisions[loss.test].word(),
     ])
   }
@@ -45,11 +45,12 @@ pub fn ranking(review: Review, max_rows: Size) -> Text {
 pub fn card(review: Review, test: Size) -> Text {
   target = review.study.specs[test]
   at_spec = review.study.yield_at(test, target.limits())
-  at_proposed = review.study.yield_at(test, target.proposed())
+  proposed = review.study.proposed(test)
+  at_proposed = review.study.yield_at(test, proposed)
   var rows: List<List<Text>> = [
     ["", "", "Lower", "Upper", "Passing", "Yield", "Change"],
     limits_row("Spec", target.limits(), at_spec),
-    limits_row("Proposed", target.proposed(), at_proposed) + [change(at_spec, at_proposed)],
+    limits_row("Proposed", proposed, at_proposed) + [change(at_spec, at_proposed)],
   ]
 
   if review.decisions[test] is :accepted(accepted) {
@@ -69,7 +70,7 @@ pub fn card(review: Review, test: Size) -> Text {
     lines.push("  Not measured, so not counted as passing: {unmeasured.with_noun("part")}.")
   }
 
-  if target.refusal(target.proposed()) is some(:no_room(_, _)) {
+  if target.refusal(proposed) is some(:no_room(_, _)) {
     lines.push("  The guardband leaves no room between the limits, so none can be accepted.")
   }
 

@@ -54,7 +54,7 @@ test "no name or unit that's loaded splits a line" (name: Text, unit: Text) {
     return
   }
 
-  proposed = specs[0].proposed()
+  proposed = specs[0].proposed(none)
   var review = Review(study_of(specs, ["5"]))
   review.accept(0, proposed)
   expect question(review, 0, proposed).lines().size == 1
