@@ -278,7 +278,8 @@ test "a bad decision is refused" {
 }
 
 test "an accepted limit is never rounded or guessed" {
-  cell = each("tbd", "none", "1e-22", "2e15", "-2e15", "9.9e37")
+  too_large = "2000000000000000.000000000000000000001"
+  cell: Str = each("tbd", "none", "1e-22", too_large, "-{too_large}", "9.9e37")
   expect row_problem("A,accepted,{cell},,,")
     == "2: lower is \"{cell}\", which isn't {value.figure_form}"
   expect row_problem("A,accepted,,{cell},,")

@@ -1,6 +1,7 @@
 import ./commands
 import ./inputs
 import ./samples { between, spec_of }
+import ./value { Digits }
 import ./views
 
 fn specs() -> List<Spec> {
@@ -33,7 +34,9 @@ fn read_back(target: Spec, decision: Decision) -> Decision? {
 test "the largest and smallest proposed limits read back" {
   figure = each("999999999999999.999999999999999999999", "1e-21")
   target = each(spec_of("A", figure, "", figure), spec_of("A", "", "-{figure}", figure))
-  expect read_back(target, :accepted(target.proposed(none))) == :accepted(target.proposed(none))
+  digits: Digits? = each(none, 1, 15)
+  accepted = Decision.accepted(target.proposed(digits))
+  expect read_back(target, accepted) == accepted
 }
 
 fn expect_note_reads_back(typed: Str) {

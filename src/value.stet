@@ -26,10 +26,11 @@ pub fn read_figure(text: Str) -> Figure? {
   Figure.of(value)
 }
 
-// Reads a limit that was accepted. A proposed one is the sum of two Figures, so it may not be one.
+// Reads a limit that was accepted. A proposed one is the sum of two Figures, so it may not be one,
+// and it can round to exactly 2e15.
 pub fn read_accepted(text: Str) -> Value? {
   value = try read_measurement(text)
-  if i128(value) % 10 != 0 or i128(value).abs() >= 2 * figure_end { return none }
+  if i128(value) % 10 != 0 or i128(value).abs() > 2 * figure_end { return none }
   value
 }
 
