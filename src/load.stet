@@ -2,6 +2,7 @@
 import io
 import ./inputs
 import ./study { Part, Study }
+import ./value { Digits }
 
 // The message names the file, and the line if there is one.
 pub data Failed { message: Text }
@@ -9,7 +10,7 @@ pub data Failed { message: Text }
 // It's the same for every name of a file, and every link to it.
 data FileId { device: Int, inode: Int }
 
-pub fn study(specs_file: Path, gauge_file: Path, lot_files: [Path]) -> Study {
+pub fn study(specs_file: Path, gauge_file: Path, lot_files: [Path], digits: Digits?) -> Study {
   // There may be thousands of lots, so each is looked up once and read once.
   claim never uses files except [io.stat, io.read_text]
   claim io.stat.calls.size <= lot_files.size
@@ -24,7 +25,7 @@ pub fn study(specs_file: Path, gauge_file: Path, lot_files: [Path]) -> Study {
     parts.append(parse_file(lot, text => inputs.read_parts(text, specs)))
   }
 
-  Study { specs, parts }
+  Study { specs, parts, digits }
 }
 
 fn parse_file<T: Owned>(path: Path, parse: fn(Str) -> T fails inputs.Invalid) -> T {

@@ -1,4 +1,4 @@
-// guardband [--decisions FILE] SPECS GAUGE LOT...
+// guardband [--decisions FILE] [--digits N] SPECS GAUGE LOT...
 import cli
 import io
 import system
@@ -9,11 +9,13 @@ import ./review { Review }
 import ./saved { Lapsed }
 import ./session { Choice, Session }
 import ./study { Study }
+import ./value { Digits }
 import ./views
 
 // Reviews guardbanded test limits, starting with the tests that lose the most yield.
 data Options {
   decisions: cli.File?,  // keep the decisions in this CSV file, and resume from it
+  digits: Digits?,       // round the proposed limits inward to N significant digits
   specs: cli.File,       // CSV with the columns test, min, max and optionally unit
   gauge: cli.File,       // CSV with the columns test, repeatability and optionally unit
   lots: Lots,            // CSV with a row for each part and a column for each test
@@ -22,7 +24,11 @@ data Options {
 type Lots = List<cli.File> where it.size > 0
 
 Options is cli.Cli {
-  decisions as "--decisions FILE", specs as "SPECS", gauge as "GAUGE", lots as "LOT"
+  decisions as "--decisions FILE",
+  digits as "--digits N",
+  specs as "SPECS",
+  gauge as "GAUGE",
+  lots as "LOT"
 }
 
 // Limits are accepted only if the latest question was about that test and those limits, and was
@@ -212,8 +218,8 @@ fn resume(take study: Study, edit file: DecisionsFile, dialog: Dialog) -> Review
 }
 
 fn begin(options: Options, dialog: Dialog) -> (Review, DecisionsFile?) {
-  study =
-    load.study(options.specs.path(), options.gauge.path(), options.lots.map(lot => lot.path()))
+  lots = options.lots.map(lot => lot.path())
+  study = load.study(options.specs.path(), options.gauge.path(), lots, options.digits)
   named = options.decisions else return (Review(study), none)
   var file = DecisionsFile.open(named.path())
   review = resume(study, edit file, dialog)

@@ -4,7 +4,7 @@ import ./saving { command, with_tool }
 
 const regauged = "--decisions decisions.csv specs.csv regauged.csv lot.csv"
 
-fn expect_transcript(arguments: Str, input: Str, exit_code: Int, output: Str) {
+pub fn expect_transcript(arguments: Str, input: Str, exit_code: Int, output: Str) {
   result = run_command(arguments, input: input)
   expect result.stdout == output
   expect result.exit_code == exit_code
