@@ -428,3 +428,44 @@ test "any other count of digits is refused before anything is saved" with scenar
     expect read_file("decisions.csv") is none
   })
 }
+
+// The nearest number to 2.31234568 is 2.312346.
+test "a proposal can be accepted even if the nearest number is too wide" with scenarios {
+  with_tool(() => {
+    output = run_command("--digits 7 {files}", input: "upper 2.312346\naccept\ny\n").stdout
+    expect output.contains("\nRefused: the upper limit of IDD must be at most 2.31234568 uA,")
+    expect output.contains("\nAccepted IDD up to 2.312345 uA.\n")
+  })
+}
+
+test "limits that can't be rounded are proposed as they are, and the card says so" with scenarios {
+  with_tool(() => {
+    output = run_command("--digits 1 {files}", input: "show VREF\naccept\nn\nlower 1.2\ny\n").stdout
+    expect output.contains("""
+        Proposed  1.18883217  1.21116783     9/10   90.00%  -10.00 pts
+        Not rounded, since the guardband allows no limit of 1 digit.
+      VREF> accept
+      Accept VREF from 1.18883217 to 1.21116783 V, for a yield of 90.00% (-10.00 pts)? [y/N] n
+      """)
+    expect output.contains("\nAccepted VREF from 1.2 to 1.21116783 V.\n")
+    expect output.count("Not rounded") == 1
+  })
+}
+
+test "limits that are wider than the rounded ones can be typed and resumed" with scenarios {
+  with_tool(() => {
+    command = "--digits 3 --decisions decisions.csv {files}"
+    typed = run_command(command, input: "lower 1.2111\nlimits 1.18883217 1.2111\ny\n").stdout
+    expect typed.contains("\nRefused: the lower limit of VREF would be above its upper limit.\n")
+    expect typed.contains("\nAccepted VREF from 1.18883217 to 1.2111 V.\n")
+
+    expect run_command(command, input: "accept\ny\n").stdout.contains("\nResumed 1 decision.\n")
+    expect read_file("decisions.csv") == """
+      test,decision,lower,upper,unit,note
+      IDD,accepted,,2.31,uA,
+      VREF,accepted,1.18883217,1.2111,V,
+      GAIN,undecided,58,,dB,
+
+      """
+  })
+}

@@ -79,17 +79,19 @@ pub fn Spec.widest(self) -> Limits {
 }
 
 // The widest limits of this many digits that the guardband allows. Each is the nearest such number,
-// unless that's too wide. If the guardband has room, but not for any such number, they aren't
-// rounded.
-pub fn Spec.proposed(self, digits: Digits?) -> Limits {
+// unless that's too wide.
+fn Spec.rounded(self, digits: Digits) -> Limits {
   widest = @widest()
-  count = digits else return widest
-  rounded = Limits {
-    lower: widest.lower?.up_to_digits(count),
-    upper: widest.upper?.down_to_digits(count),
-  }
+  Limits { lower: widest.lower?.up_to_digits(digits), upper: widest.upper?.down_to_digits(digits) }
+}
 
-  if rounded.is_crossed() and not widest.is_crossed() { widest } else { rounded }
+// The guardband allows some limits, but no number of this many digits.
+pub fn Spec.is_too_narrow_for(self, digits: Digits) -> Bool {
+  @rounded(digits).is_crossed() and not @widest().is_crossed()
+}
+
+pub fn Spec.proposed(self, digits: Digits?) -> Limits {
+  if digits is some(count) and not @is_too_narrow_for(count) { @rounded(count) } else { @widest() }
 }
 
 pub fn Spec.refusal(self, limits: Limits) -> Refusal? {

@@ -74,6 +74,10 @@ pub fn card(review: Review, test: Size) -> Text {
     lines.push("  The guardband leaves no room between the limits, so none can be accepted.")
   }
 
+  if review.study.digits is some(digits) and target.is_too_narrow_for(digits) {
+    lines.push("  Not rounded, since the guardband allows no limit of {digits.with_noun("digit")}.")
+  }
+
   if review.decisions[test] is :set_aside(note) { lines.push("  Set aside: {note}") }
   lines.join("\n")
 }
