@@ -12,6 +12,17 @@ type Which = Int where 0 <= it < test_count
 type Sides = both | only_min | only_max
 type Window = (Int?, Int?)
 type Row = [Tenths?; test_count]
+type FewDigits = Int where 1 <= it <= 2
+
+// It's added to every limit and measurement, to give them digits to round.
+table Origin     | tenths: Int {
+  zero           | 0
+  near_one       | 7
+  near_two       | 14
+  near_ten       | 95
+  near_minus_one | -14
+  near_minus_ten | -105
+}
 
 data Test { low: Small, width: Small, sides: Sides, guardband: Small, has_unit: Bool }
 
@@ -56,16 +67,18 @@ type Verdict = undecided | accepted(Window) | set_aside(note: Text)
 // `input` is what has been typed so far, and `transcript` is what should have been printed.
 type Model {
   tests: List<Test>,
-  rows: List<Row>,
+  rows: List<List<Int?>>,
+  origin: Int,
+  digits: FewDigits?,
   verdicts: List<Verdict> = List.filled(test_count, Verdict.undecided),
   current: Int = 0,
   input: Text = "",
   transcript: Text = "",
 }
 
-fn Test.window(self, inset: Int) -> Window {
-  lower: Int? = if @sides is :only_max { none } else { @low + inset }
-  upper: Int? = if @sides is :only_min { none } else { @low + 3 * @width - inset }
+fn Test.window(self, origin: Int, inset: Int) -> Window {
+  lower: Int? = if @sides is :only_max { none } else { origin + @low + inset }
+  upper: Int? = if @sides is :only_min { none } else { origin + @low + 3 * @width - inset }
   (lower, upper)
 }
 
@@ -83,11 +96,11 @@ fn Test.range(self, window: Window) -> Text {
   }
 }
 
-fn Limit.tenths(self, bound: Int?, inward: Int) -> Int? {
+fn Limit.tenths(self, origin: Int, bound: Int?, inward: Int) -> Int? {
   match self {
     :open => none
-    :exactly(tenths) => tenths
-    :inside(offset) => (bound else 4) + offset * inward
+    :exactly(tenths) => origin + tenths
+    :inside(offset) => (bound else (origin + 4)) + offset * inward
   }
 }
 
@@ -98,18 +111,46 @@ fn written(tenths: Int?, absent: Str) -> Text {
 fn both_sides(window: Window) -> Text { "{written(window.0, "none")} {written(window.1, "none")}" }
 
 fn is_inside(number: Int, window: Window) -> Bool {
-  (window.0 else -99) <= number <= (window.1 else 99)
+  (window.0 else -999) <= number <= (window.1 else 999)
 }
 
 fn is_allowed(window: Window, widest: Window) -> Bool {
-  (widest.0 else -99) <= (window.0 else -99) <= (window.1 else 99) <= (widest.1 else 99)
+  (widest.0 else -999) <= (window.0 else -999) <= (window.1 else 999) <= (widest.1 else 999)
 }
 
 fn counted(count: Int, noun: Str) -> Text { "{count} {noun}{if count == 1 { "" } else { "s" }}" }
 
-fn Model.at_spec(self, test: Int) -> Window { @tests[test].window(0) }
+fn Model.at_spec(self, test: Int) -> Window { @tests[test].window(@origin, 0) }
 
-fn Model.proposed(self, test: Int) -> Window { @tests[test].window(@tests[test].guardband) }
+fn Model.widest(self, test: Int) -> Window { @tests[test].window(@origin, @tests[test].guardband) }
+
+// The nearest number of so many digits that isn't too wide. A tie goes away from zero.
+fn nearest(bound: Int, inward: Int, digits: Int) -> Int {
+  for distance in 0..100 {
+    for number in [bound + distance * bound.sign(), bound - distance * bound.sign()] {
+      is_short = "{number.abs()}".trim_chars("0").size <= digits
+      if is_short and (number - bound) * inward >= 0 { return number }
+    }
+  }
+
+  panic("every tenth whole number has one digit")
+}
+
+fn Model.rounded(self, test: Int) -> Window {
+  (lowest, highest) = @widest(test)
+  digits = @digits else return (lowest, highest)
+  (lowest.map(bound => nearest(bound, 1, digits)), highest.map(bound => nearest(bound, -1, digits)))
+}
+
+fn Model.has_room(self, test: Int) -> Bool { is_allowed(@widest(test), @widest(test)) }
+
+fn Model.is_left_exact(self, test: Int) -> Bool {
+  @has_room(test) and not is_allowed(@rounded(test), @widest(test))
+}
+
+fn Model.proposed(self, test: Int) -> Window {
+  if @is_left_exact(test) { @widest(test) } else { @rounded(test) }
+}
 
 fn Model.accepted(self, test: Int) -> Window? {
   if @verdicts[test] is :accepted(window) { window } else { none }
@@ -203,7 +244,11 @@ fn Model.card(self, test: Int) -> Text {
     text.add("\nNot measured, so not counted as passing: {counted(unmeasured, "part")}.")
   }
 
-  if not is_allowed(proposed, proposed) {
+  if @digits is some(digits) and @is_left_exact(test) {
+    text.add("\nNot rounded, since the guardband allows no limit of {counted(digits, "digit")}.")
+  }
+
+  if not @has_room(test) {
     text.add("\nThe guardband leaves no room between the limits, so none can be accepted.")
   }
 
@@ -241,14 +286,14 @@ fn Model.summary(self) -> Text {
 // The reason that's given for refusing limits that aren't allowed.
 fn Model.refusal(self, test: Int, window: Window) -> Text {
   target = @tests[test]
-  (lowest, highest) = (@proposed(test).0 else -99, @proposed(test).1 else 99)
+  (lowest, highest) = (@widest(test).0 else -999, @widest(test).1 else 999)
   if lowest > highest {
     "T{test} needs a lower limit of at least {target.amount(lowest)} and an upper limit of "
       + "at most {target.amount(highest)}, so it can only be set aside"
-  } else if (window.0 else -99) < lowest {
+  } else if (window.0 else -999) < lowest {
     "the lower limit of T{test} must be at least {target.amount(lowest)}, "
       + "its spec minimum plus the guardband"
-  } else if (window.1 else 99) > highest {
+  } else if (window.1 else 999) > highest {
     "the upper limit of T{test} must be at most {target.amount(highest)}, "
       + "its spec maximum minus the guardband"
   } else {
@@ -256,8 +301,9 @@ fn Model.refusal(self, test: Int, window: Window) -> Text {
   }
 }
 
-fn Model.new(tests: [Test], lots: [Lot]) -> Model {
-  Model { tests: copy tests, rows: lots.flat_map(lot => lot.rows()) }
+fn Model.new(tests: [Test], lots: [Lot], origin: Origin, digits: FewDigits?) -> Model {
+  rows = lots.flat_map(lot => lot.rows(origin.tenths))
+  Model { tests: copy tests, rows, origin: origin.tenths, digits }
 }
 
 // Everything from the "Loaded" line to the final table.
@@ -302,7 +348,7 @@ fn Model.walk_on(edit self) {
 }
 
 fn Model.offer(edit self, test: Int, window: Window, answer: Answer) {
-  if not is_allowed(window, @proposed(test)) {
+  if not is_allowed(window, @widest(test)) {
     @print("Refused: {@refusal(test, window)}.")
 
     // The answer is typed even after a refusal, where it must do nothing.
@@ -323,7 +369,7 @@ fn Model.offer(edit self, test: Int, window: Window, answer: Answer) {
 }
 
 fn Model.act(edit self, action: Action) {
-  (lowest, highest) = @proposed(@current)
+  (lowest, highest) = @widest(@current)
   kept = @accepted(@current) else @proposed(@current)
   match action {
     :accept(named, answer) => {
@@ -331,17 +377,17 @@ fn Model.act(edit self, action: Action) {
       @offer(test, @proposed(test), answer)
     }
     :lower(limit, answer) => {
-      lower = limit.tenths(lowest, 1)
+      lower = limit.tenths(@origin, lowest, 1)
       @enter("lower {written(lower, "none")}")
       @offer(@current, (lower, kept.1), answer)
     }
     :upper(limit, answer) => {
-      upper = limit.tenths(highest, -1)
+      upper = limit.tenths(@origin, highest, -1)
       @enter("upper {written(upper, "none")}")
       @offer(@current, (kept.0, upper), answer)
     }
     :limits(lower, upper, answer) => {
-      window = (lower.tenths(lowest, 1), upper.tenths(highest, -1))
+      window = (lower.tenths(@origin, lowest, 1), upper.tenths(@origin, highest, -1))
       @enter("limits {both_sides(window)}")
       @offer(@current, window, answer)
     }
@@ -384,12 +430,14 @@ fn Model.act(edit self, action: Action) {
   }
 }
 
-fn Lot.rows(self) -> List<Row> { [@first_row] + @more_rows }
+fn Lot.rows(self, origin: Int) -> List<List<Int?>> {
+  ([@first_row] + @more_rows).map(row => row.map(cell => cell.map(tenths => origin + tenths)))
+}
 
-fn Lot.csv(self) -> Text {
+fn Lot.csv(self, origin: Int) -> Text {
   columns = all_tests.map(at => (@first_column + at) % test_count)
   var text = "part,{columns.map(test => "T{test}").join(",")}\n"
-  for row in @rows() {
+  for row in @rows(origin) {
     text.add("p,{columns.map(test => written(row[test], "")).join(",")}\n")
   }
 
@@ -397,17 +445,17 @@ fn Lot.csv(self) -> Text {
 }
 
 // The gauge study lists the tests in the opposite order to the specs.
-fn csv_files(tests: [Test], lots: [Lot]) -> List<(Text, Text)> {
+fn csv_files(tests: [Test], lots: [Lot], origin: Int) -> List<(Text, Text)> {
   var specs = "test,min,max,unit\n", gauge = "test,repeatability\n"
   for at, test in tests {
-    (lower, upper) = test.window(0)
+    (lower, upper) = test.window(origin, 0)
     specs.add("T{at},{written(lower, "")},{written(upper, "")},{test.unit()}\n")
   }
 
   for at, test in reverse tests { gauge.add("T{at},{written(test.guardband, "")}\n") }
 
   var files: List<(Text, Text)> = [("specs", specs), ("gauge", gauge)]
-  for at, lot in lots { files.push(("lot{at}", lot.csv())) }
+  for at, lot in lots { files.push(("lot{at}", lot.csv(origin))) }
   files
 }
 
@@ -416,9 +464,10 @@ fn unspaced_lines(text: Str) -> List<Text> {
 }
 
 fn expect_run(model: Model, lots: [Lot], options: Str, exit_code: Int) {
-  files = csv_files(model.tests, lots)
+  files = csv_files(model.tests, lots, model.origin)
   for (name, text) in files { write_file(name, text) }
-  result = run_command(options + files.map(file => file.0).join(" "), input: model.input)
+  rounding = if model.digits is some(digits) { "--digits {digits} " } else { "" }
+  result = run_command(rounding + options + files.map(file => file.0).join(" "), input: model.input)
   expect result.exit_code == exit_code and (result.stderr == "") == (exit_code == 0)
 
   printed = unspaced_lines(result.stdout)
@@ -427,8 +476,14 @@ fn expect_run(model: Model, lots: [Lot], options: Str, exit_code: Int) {
   expect printed.size == expected.size
 }
 
-fn expect_session(tests: [Test], lots: [Lot], actions: [Action]) {
-  var model = Model(tests, lots)
+fn expect_session(
+  tests: [Test],
+  lots: [Lot],
+  actions: [Action],
+  origin: Origin,
+  digits: FewDigits?,
+) {
+  var model = Model(tests, lots, origin, digits)
   model.review(actions)
   scenarios.run(main.main, autostart: false, () => expect_run(model, lots, "", 0))
 }
@@ -438,12 +493,15 @@ test "a session matches the model" (
   first_lot: Lot,
   more_lots: MoreLots,
   actions: List<Action>,
+  origin: Origin,
+  digits: FewDigits?,
 ) with scenarios {
-  expect_session(tests, [first_lot] + more_lots, actions)
+  expect_session(tests, [first_lot] + more_lots, actions, origin, digits)
 }
 
 // Generated sessions are often short. This one decides every test, some of them twice, and gets
-// each kind of refusal. T1 has no room, and T0 and T2 are tied.
+// each kind of refusal. T1 has no room, and T0 and T2 are tied. It's then run from
+// each origin, with and without rounding.
 test "a long session matches the model" with scenarios {
   tests = [
     Test { low: 0, width: 3, sides: :both, guardband: 2, has_unit: true },
@@ -458,7 +516,7 @@ test "a long session matches the model" with scenarios {
     Lot { first_column: 3, first_row: [3, none, -3, 3], more_rows: [[10, 4, 11, 12]] },
   ]
 
-  expect_session(tests, lots, [
+  actions: List<Action> = [
     :accept(none, :y),
     :aside(none, 1),
     :lower(:inside(-1), :y),
@@ -486,7 +544,9 @@ test "a long session matches the model" with scenarios {
     :aside(0, 2),
     :show(0),
     :list(none),
-  ])
+  ]
+
+  expect_session(tests, lots, actions, each(Origin.all), each(none, 1, 2))
 }
 
 // What changes before a review is resumed. Some tests get a new spec or guardband. In the decisions
@@ -532,7 +592,7 @@ fn Model.resume(edit self, before: Model, overnight: Overnight, answer: Answer) 
     (was_in, is_in) = (overnight.unit(before, test), Text(@tests[test].unit()))
     if window is not none and was_in == "V" and is_in == "mV" {
       reasons.push("T{test} was accepted in V, but its spec is in mV")
-    } else if window is some(limits) and not is_allowed(limits, @proposed(test)) {
+    } else if window is some(limits) and not is_allowed(limits, @widest(test)) {
       reasons.push(@refusal(test, limits))
     } else {
       @verdicts[test] = before.verdicts[test]
@@ -555,12 +615,16 @@ test "a review that's saved and resumed matches the model" (
   overnight: Overnight,
   answer: Answer,
   second_day: List<Action>,
+  origin: Origin,
+  first_digits: FewDigits?,
+  second_digits: FewDigits?,
 ) with scenarios {
   // Starting with the proposals accepted leaves more to resume.
-  var first = Model(tests, [lot])
+  var first = Model(tests, [lot], origin, first_digits)
   first.review([Action.accept(0, :y), :accept(1, :y), :accept(2, :y)] + first_day)
 
-  var second = Model(all_tests.map(test => overnight.new_tests[test] else tests[test]), [lot])
+  new_tests = all_tests.map(test => overnight.new_tests[test] else tests[test])
+  var second = Model(new_tests, [lot], origin, second_digits)
   has_started = second.resume(first, overnight, answer)
   if has_started { second.review(second_day) }
 

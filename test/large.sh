@@ -28,3 +28,8 @@ awk 'BEGIN {
 [ "$(grep -c '^Accepted ' out)" = 500 ]
 grep -q '^500  T0  *4  100.00%  *99.96%  accepted$' out
 [ "$(tail -n 1 out)" = 'Total yield change:  -20.00 pts' ]
+
+# With one digit, the nearest limits are the spec's own. They go in to 3e-9, and so lose every part.
+"$PROGRAM" --digits 1 specs.csv gauge.csv lot.csv < commands > out
+[ "$(grep -c '^Accepted T[0-9]* from -0.000000003 to 0.000000003\.$' out)" = 500 ]
+[ "$(tail -n 1 out)" = 'Total yield change:  -100.00 pts' ]
