@@ -91,6 +91,13 @@ pub fn Spec.is_too_narrow_for(self, digits: Digits) -> Bool {
 }
 
 pub fn Spec.proposed(self, digits: Digits?) -> Limits {
+  claim if digits is none { result == @widest() }
+  claim (result.lower is none) == (@min is none) and (result.upper is none) == (@max is none)
+
+  // Rounding never proposes a limit that's too wide, or spoils a proposal that could be accepted.
+  claim is_lower_guarded(result.lower, self) and is_upper_guarded(result.upper, self)
+  claim is_acceptable(result, self) == is_acceptable(@widest(), self)
+
   if digits is some(count) and not @is_too_narrow_for(count) { @rounded(count) } else { @widest() }
 }
 

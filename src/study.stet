@@ -121,8 +121,9 @@ pub proof fn loss_is_good_parts_rejected(study: Study, loss: Loss) {
   require loss.test < study.specs.size, study.is_yield_loss(loss)
 
   spec target = study.specs[loss.test]
+  spec proposed = study.proposed(loss.test)
   claim loss.lost == study.parts.count(
     part => is_measured_within(part, loss.test, target.limits())
-      and not is_measured_within(part, loss.test, study.proposed(loss.test))
+      and not is_measured_within(part, loss.test, proposed)
   )
 }

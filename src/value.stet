@@ -57,21 +57,38 @@ pub fn Value.rounded_up(self) -> Figure? {
 
 // The smallest number of this many significant digits that isn't below this one.
 pub fn Value.up_to_digits(self, digits: Digits) -> Value {
+  spec place = last_place(i128(self), digits)
+  claim self <= result < self + Value(place) and i128(result) % place == 0
+
   units = i128(self)
   Value(units + (-units).floor_mod(last_place(units, digits)))
 }
 
 // The largest number of this many significant digits that isn't above this one.
 pub fn Value.down_to_digits(self, digits: Digits) -> Value {
+  spec place = last_place(i128(self), digits)
+  claim self - Value(place) < result <= self and i128(result) % place == 0
+
   units = i128(self)
   Value(units - units.floor_mod(last_place(units, digits)))
 }
 
+spec fn is_power_of_ten(number: Int) -> Bool {
+  number == 1 or (number >= 10 and number % 10 == 0 and is_power_of_ten(number / 10))
+}
+
 // What a 1 in the last of the significant digits is worth.
 fn last_place(units: i128, digits: Digits) -> i128 {
+  claim result > 0 and is_power_of_ten(result)
+  claim units.abs() / result < Int(10).pow(digits)
+  claim result == 1 or units.abs() / result >= Int(10).pow(digits) / 10
+
   too_long = Int(10).pow(digits)
   var kept = units.abs(), place: i128 = 1
   while kept >= too_long {
+    invariant place > 0 and is_power_of_ten(place) and kept == units.abs() / place
+    invariant place == 1 or kept >= too_long / 10
+
     kept /= 10
     place *= 10
   }

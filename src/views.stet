@@ -43,6 +43,9 @@ pub fn ranking(review: Review, max_rows: Size) -> Text {
 
 // One test's limits, with the yield at each. It starts with a blank line, to set it apart.
 pub fn card(review: Review, test: Size) -> Text {
+  // The row is written from the limits that are ranked, and that `accept` asks about.
+  claim limits_row("Proposed", review.study.proposed(test), _) called
+
   target = review.study.specs[test]
   at_spec = review.study.yield_at(test, target.limits())
   proposed = review.study.proposed(test)
