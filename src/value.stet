@@ -87,7 +87,6 @@ fn last_place(units: i128, digits: Digits) -> i128 {
   var kept = units.abs(), place: i128 = 1
   while kept >= too_long {
     invariant place > 0 and is_power_of_ten(place) and kept == units.abs() / place
-    invariant place == 1 or kept >= too_long / 10
 
     kept /= 10
     place *= 10
