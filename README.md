@@ -46,6 +46,21 @@ Commands can also be piped in, with a line for each confirmation, and the output
 
     printf 'accept VREF\ny\n' | tmp/guardband sample/specs.csv sample/gauge.csv sample/lot_*.csv
 
+## Rounding the proposals
+
+If your tester takes only a few significant digits, give their number, from 1 to 15:
+
+    tmp/guardband --digits 3 sample/specs.csv sample/gauge.csv sample/lot_*.csv
+
+Each proposed limit is then the nearest number of that many digits **that the guardband allows**. So a
+lower limit goes up and an upper one goes down: lower limits of 1.18883217 and 1.1849 both become 1.19,
+since 1.18 would be too wide. If the guardband has room, but not for any such number, the test's
+proposal isn't rounded, and its card says so.
+
+The rounded limits are used on the card, in the ranking, by `accept`, and for the side that `lower` or
+`upper` leaves as proposed. Nothing else is rounded, so you can still type a limit right on the exact
+bound, and saved limits keep all their digits. The option isn't remembered between runs.
+
 ## Saving and resuming
 
 Nothing is saved unless you name a file for the decisions:
@@ -98,7 +113,7 @@ the unit out, nothing is compared.
 or Mean, before you load them. Nothing warns you if you don't.
 
 Numbers are exact decimals, such as `3.3` or `2.5e-6`. A limit can have 15 digits before the point
-and 21 after, and is never rounded. A repeatability with more places is rounded up to 21, and can then
+and 21 after, and is never rounded as it's read. A repeatability with more places is rounded up to 21, and can then
 have 15 digits before the point. A measurement can have any number of digits. Twenty million
 measurements load in about 3 seconds and 460 MB.
 
@@ -124,6 +139,16 @@ Limits and yields:
   out for the refusal is the allowed one.
 - A test's yield is the count of measured parts within the limits, out of the count of all parts.
 - The total yield counts each part once, and accepted limits never raise it.
+
+Rounded proposals:
+
+- A proposed limit is never wider than the guardband allows, and an open side stays open. If a test's
+  exact proposal could be accepted, so can the one that `--digits` gives.
+- Rounding a number up or down to N digits gives the closest such number on that side. That proposals
+  are rounded in that way to the N that you gave, and which are left unrounded, are only tested.
+- A test's rank is worked out from the proposed limits that `accept` asks about, and its card's
+  Proposed row is written from them. That the row shows them correctly is only tested.
+- Whether a pair of typed or saved limits is allowed depends on the exact bounds, and not on `--digits`.
 
 The ranking and the walk:
 
@@ -181,10 +206,10 @@ and that it's whole and has every decision that you were told of, however the pr
 
 Generated sessions, with four tests and up to three lots, are compared word for word with a plain
 model: the ranking, each card, refusal and question, the final table and the total. So are sessions
-that are saved and then resumed with changed inputs, along with their files. Keys are tried on a
-simulated terminal, and saving is tried with kills, power cuts, a failing disk and three consoles at
-once. Scripts give the built program 500 tests on 10,000 parts, 10,000 lots, and 100,000 saved
-decisions.
+that are saved and then resumed with changed inputs, along with their files. Both kinds are run with
+and without `--digits`. Keys are tried on a simulated terminal, and saving is tried with kills, power
+cuts, a failing disk and three consoles at once. Scripts give the built program 500 tests on 10,000
+parts, 10,000 lots, and 100,000 saved decisions.
 
 ## What's checked as it runs
 
