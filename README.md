@@ -119,14 +119,17 @@ measurements load in about 3 seconds and 460 MB.
 
 ## What's proved
 
-Except where they say otherwise, the proofs start from the study as it was loaded and each command as
-it was parsed, and stop at the values that are handed over to be printed. They don't rule out a crash
-or a hang. It's only tested that decisions are kept between commands and after you say no.
+The proofs cover what's worked out between reading and printing. Three gaps apply to all the rules below:
+
+- Reading your files and your typing is only tested, including which side a typed limit is for. So is
+  what's printed or written, such as whether a card or a question shows the right numbers.
+- It's only tested that decisions are kept between commands, and after you say no.
+- A crash or a hang isn't ruled out.
 
 Guardbands:
 
 - Each test's guardband comes from its own row of the gauge study, and never from a row whose unit
-  contradicts the spec's. Reading the rows' cells is only tested, and so is that matching units load.
+  contradicts the spec's. That matching units load is only tested.
 - Rounding a number to 21 places never lowers it, and raises it no more than it must. That the
   guardband is the written repeatability, rounded in that way, is only tested.
 
@@ -135,20 +138,22 @@ Limits and yields:
 - No accepted lower limit is below the spec minimum plus the guardband, and no accepted upper limit
   is above the spec maximum minus it. So a part that's out of spec can't pass them, as long as the
   tester is off by no more than the guardband.
-- Limits are refused only if they break that rule or cross each other, and the bound that's worked
-  out for the refusal is the allowed one.
+- Limits are refused only if they break that rule or cross each other, and a refusal for being too
+  wide gives the allowed bound.
 - A test's yield is the count of measured parts within the limits, out of the count of all parts.
-- The total yield counts each part once, and accepted limits never raise it.
+- The total yield counts each part once, and accepted limits never raise it. A part passes if it has at
+  least one measurement and none is outside its limits, even if some tests didn't measure it.
 
 Rounded proposals:
 
-- A proposed limit is never wider than the guardband allows, and an open side stays open. If a test's
-  exact proposal could be accepted, so can the one that `--digits` gives.
+- The proposal that's worked out from a spec is never wider than the guardband allows, and an open
+  side stays open. If the exact one could be accepted, so can the rounded one. That this is the
+  proposal you're offered is only tested.
 - Rounding a number up or down to N digits gives the closest such number on that side. That proposals
   are rounded in that way to the N that you gave, and which are left unrounded, are only tested.
-- A test's rank is worked out from the proposed limits that `accept` asks about, and its card's
-  Proposed row is written from them. That the row shows them correctly is only tested.
-- Whether a pair of typed or saved limits is allowed depends on the exact bounds, and not on `--digits`.
+- A test's rank, its card and `accept` all use the same proposed limits.
+- `--digits` never changes whether a pair of typed or saved limits is allowed. But `lower` or `upper`
+  alone can be refused for crossing the rounded proposal on the other side.
 
 The ranking and the walk:
 
@@ -163,8 +168,8 @@ Commands:
 
 - A command applies to the current test, or to the one that its TEST finds. A whole name, in any
   case, never finds a test that's called something else. What a fragment or Tab finds is only tested.
-- `accept`, `lower`, `upper` and `limits` either refuse or ask about exactly the limits typed. A side
-  that `lower` or `upper` leaves out stays as accepted, or else as proposed.
+- `lower`, `upper` and `limits` either refuse or ask about exactly the limits typed, and `accept` the
+  proposed ones. A side that `lower` or `upper` leaves out stays as accepted, or else as proposed.
 - No line changes the decisions of two tests. A refusal, a mistake or a command that only looks
   changes none.
 - A refused `aside` changes no decision, and leaves you at the same test. Any other sets the current
@@ -172,37 +177,31 @@ Commands:
 
 Confirmation:
 
-- No question is dropped, however long it is. Each line that's read and isn't blank is carried out,
-  a request for limits is parsed as one, and if the guardband allows them you're asked before the
-  next prompt. The question is printed or handed to the line editor, unless the terminal or the input
-  fails, or piped input ends before the answer. Splitting a line into words and reading its numbers
-  are only tested.
-- Apart from those that are resumed, limits are accepted only after a yes to the latest question, and
-  they're the test and the limits that the latest line asked for and that the question was written
-  from. That its wording shows them correctly is only tested.
-- Each yes to limits is followed by an acceptance, which the guardband never refuses, or by a save
-  that fails. No yes serves twice.
-- Without the line editor, a yes is y or yes in any case, and nothing else. With it, the editor's
-  own prompt reads the answer, and that's only tested.
+- No command is skipped. If you ask for limits that the guardband allows, you're asked to confirm them
+  before the next prompt, unless the terminal or the input fails, or piped input ends first.
+- New limits are accepted only after you say yes, and they're the ones that you just asked for, on
+  that test. Resumed limits need no yes.
+- Each yes accepts those limits once, unless they can't be saved.
+- In piped input, or on a terminal without line editing, a yes is y or yes in any case, and nothing
+  else. On other terminals that's only tested.
 
-Saving and resuming, from the file's rows as they were read to the decisions that are handed over to
-be written:
+Saving and resuming:
 
 - With `--decisions`, a decision is made only after a save has succeeded, and that save has exactly the
   decisions that you're left with. If it fails, you're at the same test with the same decisions.
 - Each test resumes with its saved decision if that still holds, and is otherwise undecided. Resumed
-  limits obey today's spec and guardband, and weren't accepted in a unit that contradicts the spec's.
-- The first save keeps every saved decision, unless it was listed as no longer holding and you said yes
-  to dropping it. That the list has no others, and its wording and order, are only tested.
-- The file is only written by asking Stet's library to replace contents that this run last read or
-  wrote. Keeping track of those after a failed save, and undoing that save, are only tested.
+  limits obey today's spec and guardband, and their unit in the file doesn't contradict the spec's.
+- Resuming keeps every saved decision, with its limits or its note, unless it was listed as no longer
+  holding and you agreed to drop it. That nothing else is listed is only tested. The unit isn't always
+  kept: a run whose specs give none erases it, so a later change of unit goes unnoticed (see REVIEWS.md).
+- A save only replaces the file if it's found to be as this run last read or wrote it. Recovering from
+  a save that fails partway is only tested.
 
 ## What's only tested
 
-Apart from the above: reading the files, numbers, commands and answers, matching fragments and notes
-to names, completion and history, and everything that's printed, including which yield goes in which
-column and the rounding of percentages. So is the decisions file's text, that it reads back exactly,
-and that it's whole and has every decision that you were told of, however the program stops.
+Besides the gaps above: completion and history, which yield goes in which column, and the rounding of
+percentages. It's also only tested that the decisions file reads back exactly, and that it's whole and
+has every decision that you were told of, however the program stops.
 
 Generated sessions, with four tests and up to three lots, are compared word for word with a plain
 model: the ranking, each card, refusal and question, the final table and the total. So are sessions
