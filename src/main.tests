@@ -71,6 +71,17 @@ test "a gauge study in another unit is refused" with scenarios {
   })
 }
 
+test "a gauge study in another unit is refused under the heading units too" with scenarios {
+  with_tool(() => {
+    expect run_on(
+      "test,min,max,units\nVREF,1188,1212,mV\n",
+      "Test,Repeatability,Units\nVREF,0.0008,V\n",
+      "VREF\n1200\n",
+      "accept\ny\n",
+    ) == refused("specs.csv, line 2: VREF is in \"mV\", but the gauge study has it in \"V\"")
+  })
+}
+
 test "a unit that only one file gives isn't compared" with scenarios {
   with_tool(() => {
     result = run_on(
