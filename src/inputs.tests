@@ -148,7 +148,7 @@ test "a study loads only if its units agree, with each guardband from its own ro
   first: Gauged,
   others: List<Gauged>,
 ) {
-  heading = each("unit", "UNIT", " Unit", "remark")
+  heading = each("unit", "UNIT", " Unit", "Units", "remark")
   tests = [Gauged { ..first, spec_unit: first.spec_unit else 0 }] + others
   var gauge_file = csv.Writer.for_programs(','), specs_file = csv.Writer.for_programs(',')
   gauge_file.write_row(["test", heading, "repeatability"])
@@ -177,6 +177,41 @@ test "a study loads only if its units agree, with each guardband from its own ro
   }
 
   expect clashes == [] and specs == expected
+}
+
+// Of a file's columns, the one that ranks highest gives the unit. Those that rank 0 never do.
+table UnitHeading | written: Str | rank: Int {
+  unit            | "unit"       | 2
+  spaced_unit     | " UNIT "     | 2
+  units           | "units"      | 1
+  spaced_units    | " UniTS "    | 1
+  bracketed       | "unit(s)"    | 0
+  counted         | "units lost" | 0
+  uom             | "uom"        | 0
+}
+
+type UnitColumns = List<(UnitHeading, Unit)> where it.size <= 3
+
+test "the specs and the gauge study both take their unit from the right column" (
+  columns: UnitColumns,
+) {
+  var out = csv.Writer.for_programs(',')
+  out.write_row(
+    ["test", "min", "max", "repeatability"] + columns.map(column => Text(column.0.written))
+  )
+  out.write_row(["A", "1", "9", "0.5"] + columns.map(column => unit_cell(column.1, 0)))
+  file = out.take_text()
+
+  top_rank = columns.map(column => column.0.rank).max() else 0
+  best = columns.filter(column => top_rank > 0 and column.0.rank == top_rank)
+  if best.size > 1 {
+    expect read_guardbands(file) fails Invalid { line: some(1), .. }
+    expect read_specs(file, gauge()) fails Invalid { line: some(1), .. }
+  } else {
+    expected = unit_cell(best.first()?.1 else 0, 0)
+    expect read_guardbands(file).get("A")?.unit == expected
+    expect read_specs(file, gauge())[0].unit == expected
+  }
 }
 
 fn exact(text: Str) -> decimal.Unbounded { decimal.Unbounded.read(text) else panic("not a number") }
@@ -260,6 +295,7 @@ test "a decisions file with any other headings is refused" {
     "test,decision,lower,upper,unit",
     "test,decision,lower,upper,unit,note,owner",
     "test,decision,upper,lower,unit,note",
+    "test,decision,lower,upper,units,note",
     ",,,,,",
   )
   expect decisions_problem(headings) == "1: a decisions file has the headings {decision_headings}"
