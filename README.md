@@ -105,6 +105,9 @@ All are UTF-8 CSV with a heading row, and other columns are ignored. sample/ has
 | Gauge study | `test`, `repeatability`, and optionally `unit`. **The repeatability is the guardband**, in the spec's unit |
 | Each lot | One for each test, with a row for each part. An empty cell means that it wasn't measured |
 
+In the specs and the gauge study, the unit column is the one headed `unit`, or `units` if the file has
+no `unit`, in any case. **No other heading counts**, so units under `uom` or `unit(s)` go unchecked.
+
 Units aren't converted. If both files give a test a unit, the two must be the same text, or the
 program stops with exit code 2. Case counts, so `mV`, `MV` and `V` all differ. If either file leaves
 the unit out, nothing is compared.

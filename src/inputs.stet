@@ -174,8 +174,9 @@ fn test_name(row: Sheet) -> Text {
   name
 }
 
+// A file that has both headings keeps its units under `unit`, even where that cell is empty.
 fn unit(row: Sheet) -> Text {
-  column = optional_column(row, "unit") else return ""
+  column = optional_column(row, "unit") else optional_column(row, "units") else return ""
   one_line(row, column)
 }
 
