@@ -1,0 +1,181 @@
+// Reviews that are resumed while the units in their files come and go.
+import server/scenarios { write_file }
+import ./saving { with_tool }
+import ./transcripts { expect_transcript }
+
+test "a limit keeps its unit through a run whose files give none" with scenarios {
+  with_tool(() => {
+    write_file("ua.csv", "test,min,max,UNITS\nILEAK,,10,uA\nIOFF,,5,uA\n")
+    write_file("gauge_ua.csv", "test,units,repeatability,unit\nILEAK,30,1,uA\nIOFF,30,1,\n")
+    write_file("lot.csv", "ILEAK,IOFF\n4,1\n9.5,2\n")
+    write_file("bare.csv", "test,min,max\nILEAK,,10\nIOFF,,5000\n")
+    write_file("gauge_bare.csv", "test,repeatability\nILEAK,1\nIOFF,1000\n")
+    write_file("lot_bare.csv", "ILEAK,IOFF\n4,1000\n9.5,2000\n")
+    write_file("na.csv", "test,min,max,unit\nILEAK,,10000,nA\nIOFF,,5000,nA\n")
+    write_file("gauge_na.csv", "test,repeatability\nILEAK,1000\nIOFF,1000\n")
+    write_file("lot_na.csv", "ILEAK,IOFF\n4000,1000\n9500,2000\n")
+    accept_in_microamps()
+    resume_with_no_unit()
+    resume_in_nanoamps()
+  })
+}
+
+fn accept_in_microamps() {
+  expect_transcript(
+    "--decisions decisions.csv ua.csv gauge_ua.csv lot.csv",
+    "accept\ny\naccept\ny\n",
+    0,
+    """
+      Loaded 2 tests and 2 parts. Type help for the commands.
+
+      #  Test   Parts lost  At spec  At proposed  Decision
+      1  ILEAK           1  100.00%       50.00%  undecided
+      2  IOFF            0  100.00%      100.00%  undecided
+
+      ILEAK: rank 1 of 2, guardband 1 uA
+                  Lower  Upper  Passing    Yield      Change
+        Spec       none     10      2/2  100.00%
+        Proposed   none      9      1/2   50.00%  -50.00 pts
+      ILEAK> accept
+      Accept ILEAK up to 9 uA, for a yield of 50.00% (-50.00 pts)? [y/N] y
+      Accepted ILEAK up to 9 uA.
+
+      IOFF: rank 2 of 2, guardband 1 uA
+                  Lower  Upper  Passing    Yield    Change
+        Spec       none      5      2/2  100.00%
+        Proposed   none      4      2/2  100.00%  0.00 pts
+      IOFF> accept
+      Accept IOFF up to 4 uA, for a yield of 100.00% (0.00 pts)? [y/N] y
+      Accepted IOFF up to 4 uA.
+      Every test has a decision. Type done to finish.
+
+      Test   Decision  Lower  Upper  Unit  At spec      Now      Change  Note
+      ILEAK  accepted   none      9  uA    100.00%   50.00%  -50.00 pts
+      IOFF   accepted   none      4  uA    100.00%  100.00%    0.00 pts
+      Total yield at spec: 100.00% (2/2)
+      Total yield now:     50.00% (1/2)
+      Total yield change:  -50.00 pts
+
+      """,
+  )
+}
+
+fn resume_with_no_unit() {
+  expect_transcript(
+    "--decisions decisions.csv bare.csv gauge_bare.csv lot_bare.csv",
+    "accept\nn\nshow IOFF\nupper 3000\ny\n",
+    0,
+    """
+      Loaded 2 tests and 2 parts. Type help for the commands.
+      Resumed 2 decisions.
+
+      #  Test   Parts lost  At spec  At proposed  Decision
+      1  ILEAK           1  100.00%       50.00%  accepted
+      2  IOFF            0  100.00%      100.00%  accepted
+
+      ILEAK: rank 1 of 2, guardband 1
+                  Lower  Upper  Passing    Yield      Change
+        Spec       none     10      2/2  100.00%
+        Proposed   none      9      1/2   50.00%  -50.00 pts
+        Accepted   none      9      1/2   50.00%  -50.00 pts
+      ILEAK> accept
+      Accept ILEAK up to 9, for a yield of 50.00% (-50.00 pts)? [y/N] n
+      Not accepted.
+      ILEAK> show IOFF
+
+      IOFF: rank 2 of 2, guardband 1000
+                  Lower  Upper  Passing    Yield       Change
+        Spec       none   5000      2/2  100.00%
+        Proposed   none   4000      2/2  100.00%     0.00 pts
+        Accepted   none      4      0/2    0.00%  -100.00 pts
+      IOFF> upper 3000
+      Accept IOFF up to 3000, for a yield of 100.00% (0.00 pts)? [y/N] y
+      Accepted IOFF up to 3000.
+      Every test has a decision. Type done to finish.
+
+      Test   Decision  Lower  Upper  Unit  At spec      Now      Change  Note
+      ILEAK  accepted   none      9        100.00%   50.00%  -50.00 pts
+      IOFF   accepted   none   3000        100.00%  100.00%    0.00 pts
+      Total yield at spec: 100.00% (2/2)
+      Total yield now:     50.00% (1/2)
+      Total yield change:  -50.00 pts
+
+      """,
+  )
+}
+
+fn resume_in_nanoamps() {
+  expect_transcript("--decisions decisions.csv na.csv gauge_na.csv lot_na.csv", "y\n", 0, """
+    No longer holds: ILEAK was accepted in uA, but its spec is in nA.
+    Drop 1 saved decision? [y/N] y
+    Loaded 2 tests and 2 parts. Type help for the commands.
+    Resumed 1 decision.
+
+    #  Test   Parts lost  At spec  At proposed  Decision
+    1  ILEAK           1  100.00%       50.00%  undecided
+    2  IOFF            0  100.00%      100.00%  accepted
+
+    ILEAK: rank 1 of 2, guardband 1000 nA
+                Lower  Upper  Passing    Yield      Change
+      Spec       none  10000      2/2  100.00%
+      Proposed   none   9000      1/2   50.00%  -50.00 pts
+
+    Test  Decision  Lower  Upper  Unit  At spec      Now    Change  Note
+    IOFF  accepted   none   3000  nA    100.00%  100.00%  0.00 pts
+    Undecided, and left at spec limits: 1 test
+    Total yield at spec: 100.00% (2/2)
+    Total yield now:     100.00% (2/2)
+    Total yield change:  0.00 pts
+
+    """)
+}
+
+test "a unit that only the gauge study gives is shown, saved and compared" with scenarios {
+  with_tool(() => {
+    write_file("specs.csv", "test,min,max\nILEAK,,10\n")
+    write_file("gauge.csv", "test,repeatability,unit\nILEAK,1,uA\n")
+    write_file("lot.csv", "ILEAK\n4\n9.5\n")
+    write_file("specs_na.csv", "test,min,max\nILEAK,,10000\n")
+    write_file("gauge_na.csv", "test,repeatability,unit\nILEAK,1000,nA\n")
+    write_file("lot_na.csv", "ILEAK\n4000\n9500\n")
+    expect_transcript(
+      "--decisions decisions.csv specs.csv gauge.csv lot.csv",
+      "upper 9.5\naccept\ny\n",
+      0,
+      """
+        Loaded 1 test and 2 parts. Type help for the commands.
+
+        #  Test   Parts lost  At spec  At proposed  Decision
+        1  ILEAK           1  100.00%       50.00%  undecided
+
+        ILEAK: rank 1 of 1, guardband 1 uA
+                    Lower  Upper  Passing    Yield      Change
+          Spec       none     10      2/2  100.00%
+          Proposed   none      9      1/2   50.00%  -50.00 pts
+        ILEAK> upper 9.5
+        Refused: the upper limit of ILEAK must be at most 9 uA, its spec maximum minus the guardband.
+        ILEAK> accept
+        Accept ILEAK up to 9 uA, for a yield of 50.00% (-50.00 pts)? [y/N] y
+        Accepted ILEAK up to 9 uA.
+        Every test has a decision. Type done to finish.
+
+        Test   Decision  Lower  Upper  Unit  At spec     Now      Change  Note
+        ILEAK  accepted   none      9  uA    100.00%  50.00%  -50.00 pts
+        Total yield at spec: 100.00% (2/2)
+        Total yield now:     50.00% (1/2)
+        Total yield change:  -50.00 pts
+
+        """,
+    )
+    expect_transcript(
+      "--decisions decisions.csv specs_na.csv gauge_na.csv lot_na.csv",
+      "n\n",
+      2,
+      """
+        No longer holds: ILEAK was accepted in uA, but its spec is in nA.
+        Drop 1 saved decision? [y/N] n
+
+        """,
+    )
+  })
+}
