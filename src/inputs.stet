@@ -33,12 +33,13 @@ pub fn read_guardbands(text: Str) -> Map<Text, GaugeRow> {
 
 // Reads the columns test, min and max, and unit if there is one.
 pub fn read_specs(text: Str, guardbands: Map<Text, GaugeRow>) -> List<Spec> {
-  // Each guardband comes from its test's own row, and never from one in another unit.
+  // Each guardband comes from its test's own row, and never from one in another unit. If that
+  // row gives a unit, it's the test's.
   claim if succeeds {
     not result.is_empty() and every target in result {
       guardbands.get(target.name) is some(gauged)
         and target.guardband == gauged.guardband
-        and (target.unit == gauged.unit or target.unit == "" or gauged.unit == "")
+        and (target.unit == gauged.unit or gauged.unit == "")
     }
   }
 

@@ -10,6 +10,7 @@ type Tenths = Int where -3 <= it <= 12
 type Small = Int where 0 <= it <= 3
 type Which = Int where 0 <= it < test_count
 type Sides = both | only_min | only_max
+type Source = nowhere | specs | gauge | both_files
 type Window = (Int?, Int?)
 type Row = [Tenths?; test_count]
 type FewDigits = Int where 1 <= it <= 2
@@ -24,7 +25,7 @@ table Origin     | tenths: Int {
   near_minus_ten | -105
 }
 
-data Test { low: Small, width: Small, sides: Sides, guardband: Small, has_unit: Bool }
+data Test { low: Small, width: Small, sides: Sides, guardband: Small, unit_from: Source }
 
 // Each lot starts its columns at a different test.
 data Lot { first_column: Which, first_row: Row, more_rows: List<Row> }
@@ -65,12 +66,14 @@ table Slip     | typed: Str   | reply: Str {
 type Verdict = undecided | accepted(Window) | set_aside(note: Text)
 
 // `input` is what has been typed so far, and `transcript` is what should have been printed.
+// `saved_units` has the unit that each resumed limit came with, until its test is decided again.
 type Model {
   tests: List<Test>,
   rows: List<List<Int?>>,
   origin: Int,
   digits: FewDigits?,
   verdicts: List<Verdict> = List.filled(test_count, Verdict.undecided),
+  saved_units: List<Text> = List.filled(test_count, Text("")),
   current: Int = 0,
   input: Text = "",
   transcript: Text = "",
@@ -83,7 +86,11 @@ fn Test.window(self, origin: Int, inset: Int) -> Window {
 }
 
 fn Test.unit(self) -> Str {
-  if @has_unit { "mV" } else { "" }
+  if @unit_from is :nowhere { "" } else { "mV" }
+}
+
+fn Test.unit_in(self, file: Source) -> Str {
+  if @unit_from == file or @unit_from is :both_files { "mV" } else { "" }
 }
 
 fn Test.amount(self, tenths: Int) -> Text { "{written(tenths, "")} {@unit()}".trim() }
@@ -347,6 +354,11 @@ fn Model.walk_on(edit self) {
   @print("Every test has a decision. Type done to finish.")
 }
 
+fn Model.decide(edit self, test: Int, verdict: Verdict) {
+  @verdicts[test] = verdict
+  @saved_units[test] = ""
+}
+
 fn Model.offer(edit self, test: Int, window: Window, answer: Answer) {
   if not is_allowed(window, @widest(test)) {
     @print("Refused: {@refusal(test, window)}.")
@@ -362,7 +374,7 @@ fn Model.offer(edit self, test: Int, window: Window, answer: Answer) {
   @print("Accept T{test} {range}, for a yield of {cost}? [y/N] {answer.typed}")
   if not answer.is_yes { return @print("Not accepted.") }
 
-  @verdicts[test] = :accepted(window)
+  @decide(test, :accepted(window))
   @print("Accepted T{test} {range}.")
   @current = test
   @walk_on()
@@ -400,13 +412,13 @@ fn Model.act(edit self, action: Action) {
         )
       }
 
-      @verdicts[@current] = :set_aside(note)
+      @decide(@current, :set_aside(note))
       @print("Set T{@current} aside. It keeps its spec limits.")
       @walk_on()
     }
     :reopen(named) => {
       test = @enter_about("reopen", named)
-      @verdicts[test] = :undecided
+      @decide(test, :undecided)
       @print("T{test} is undecided.")
       @go_to(test)
     }
@@ -446,13 +458,15 @@ fn Lot.csv(self, origin: Int) -> Text {
 
 // The gauge study lists the tests in the opposite order to the specs.
 fn csv_files(tests: [Test], lots: [Lot], origin: Int) -> List<(Text, Text)> {
-  var specs = "test,min,max,unit\n", gauge = "test,repeatability\n"
+  var specs = "test,min,max,unit\n", gauge = "test,repeatability,unit\n"
   for at, test in tests {
     (lower, upper) = test.window(origin, 0)
-    specs.add("T{at},{written(lower, "")},{written(upper, "")},{test.unit()}\n")
+    specs.add("T{at},{written(lower, "")},{written(upper, "")},{test.unit_in(:specs)}\n")
   }
 
-  for at, test in reverse tests { gauge.add("T{at},{written(test.guardband, "")}\n") }
+  for at, test in reverse tests {
+    gauge.add("T{at},{written(test.guardband, "")},{test.unit_in(:gauge)}\n")
+  }
 
   var files: List<(Text, Text)> = [("specs", specs), ("gauge", gauge)]
   for at, lot in lots { files.push(("lot{at}", lot.csv(origin))) }
@@ -504,10 +518,10 @@ test "a session matches the model" (
 // each origin, with and without rounding.
 test "a long session matches the model" with scenarios {
   tests = [
-    Test { low: 0, width: 3, sides: :both, guardband: 2, has_unit: true },
-    Test { low: 2, width: 1, sides: :both, guardband: 2, has_unit: false },
-    Test { low: 1, width: 3, sides: :only_max, guardband: 1, has_unit: true },
-    Test { low: 3, width: 0, sides: :only_min, guardband: 3, has_unit: false },
+    Test { low: 0, width: 3, sides: :both, guardband: 2, unit_from: :specs },
+    Test { low: 2, width: 1, sides: :both, guardband: 2, unit_from: :nowhere },
+    Test { low: 1, width: 3, sides: :only_max, guardband: 1, unit_from: :gauge },
+    Test { low: 3, width: 0, sides: :only_min, guardband: 3, unit_from: :nowhere },
   ]
 
   lots = [
@@ -561,7 +575,8 @@ data Overnight {
 fn Overnight.order(self) -> List<Int> { all_tests.map(at => (@first_row + at) % test_count) }
 
 fn Overnight.unit(self, before: Model, test: Int) -> Text {
-  if @in_volts is some(edited) and edited == test { "V" } else { before.tests[test].unit() }
+  if @in_volts is some(edited) and edited == test { return "V" }
+  if before.tests[test].unit_from is :nowhere { before.saved_units[test] } else { "mV" }
 }
 
 const no_change = Overnight {
@@ -596,6 +611,7 @@ fn Model.resume(edit self, before: Model, overnight: Overnight, answer: Answer) 
       reasons.push(@refusal(test, limits))
     } else {
       @verdicts[test] = before.verdicts[test]
+      if window is not none { @saved_units[test] = was_in }
     }
   }
 

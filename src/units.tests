@@ -1,6 +1,6 @@
 // Reviews that are resumed while the units in their files come and go.
-import server/scenarios { write_file }
-import ./saving { with_tool }
+import server/scenarios { read_file, run_command, write_file }
+import ./saving { command, with_tool }
 import ./transcripts { expect_transcript }
 
 test "a limit keeps its unit through a run whose files give none" with scenarios {
@@ -177,5 +177,81 @@ test "a unit that only the gauge study gives is shown, saved and compared" with 
 
         """,
     )
+  })
+}
+
+type Unit = uA | nA
+
+table Step | typed: Str {
+  accept   | "accept\ny\n"
+  retype   | "upper 9\ny\n"
+  decline  | "accept\nn\n"
+  too_wide | "upper 10\n"
+  aside    | "aside later\n"
+  reopen   | "reopen\n"
+}
+
+// One run on a study of one test. `drops` is the answer if the saved limit no longer holds.
+data Run { unit: Unit, in_specs: Bool, in_gauge: Bool, drops: Bool, steps: Steps }
+type Steps = List<Step> where it.size <= 2
+type Runs = List<Run> where it.size <= 6
+
+// What I've decided so far. A limit's unit is empty until some run has given one.
+type Decided = nothing | accepted_in(Text) | set_aside
+
+fn Run.unit_if(self, is_given: Bool) -> Text {
+  if is_given { @unit.name } else { "" }
+}
+
+fn expect_run(run: Run, edit decided: Decided) {
+  write_file("specs.csv", "test,min,max,unit\nILEAK,,10,{run.unit_if(run.in_specs)}\n")
+  write_file("gauge.csv", "test,repeatability,unit\nILEAK,1,{run.unit_if(run.in_gauge)}\n")
+  today = run.unit_if(run.in_specs or run.in_gauge)
+  var input = run.steps.map(step => step.typed).join(""), opening = "Loaded "
+  if decided is :accepted_in(unit) and today != "" {
+    if unit == "" or unit == today {
+      decided = :accepted_in(today)
+    } else {
+      opening = "No longer holds: ILEAK was accepted in {unit}, but its spec is in {today}.\n"
+      if not run.drops {
+        before = read_file("decisions.csv")
+        expect_transcript(command, "n\n{input}", 2, "{opening}Drop 1 saved decision? [y/N] n\n")
+        expect read_file("decisions.csv") == before
+        return
+      }
+
+      input = "y\n{input}"
+      decided = :nothing
+    }
+  }
+
+  for step in run.steps {
+    match step {
+      :accept | :retype => decided = :accepted_in(today)
+      :aside => decided = :set_aside
+      :reopen => decided = :nothing
+      :decline | :too_wide => {}
+    }
+  }
+
+  result = run_command(command, input: input)
+  expect result.exit_code == 0 and result.stdout.starts_with(opening)
+  expect Unit.all.any(unit => result.stdout.contains(unit.name)) == (today != "")
+
+  row = match decided {
+    :nothing => "undecided,,10,{today},"
+    :accepted_in(unit) => "accepted,,9,{unit},"
+    :set_aside => "set aside,,10,{today},later"
+  }
+
+  expect read_file("decisions.csv") == "test,decision,lower,upper,unit,note\nILEAK,{row}\n"
+}
+
+test "a limit never resumes in another unit, whatever runs came between" (first: Run, later: Runs)
+    with scenarios {
+  with_tool(() => {
+    var decided = Decided.nothing
+    expect_run(Run { ..first, steps: [:accept] }, edit decided)
+    for run in later { expect_run(run, edit decided) }
   })
 }
