@@ -34,6 +34,7 @@
 15. The proposed limits on a test's card are the ones that its rank is worked out from, and the ones
     that `accept` asks about.
 16. `--digits` never changes a limit that I typed or saved, or whether it's allowed.
+17. A limit that I accepted in one unit never resumes in another, whatever runs came between.
 
 ## Other rules
 - The guardband is the repeatability itself, and not a multiple of it. A floor that guards by three
@@ -78,7 +79,9 @@
   else, or if the disk is full. A Ctrl-C at the very moment that a prompt opens or closes ends the
   session, though with its table.
 - The decisions file is written with LF line ends and no byte-order mark, and its cells are as they
-  stand, so a spreadsheet may take a note that starts with = for a formula. Every row gets the spec's unit.
+  stand, so a spreadsheet may take a note that starts with = for a formula.
+- `lower` and `upper` accept both limits anew. So if the test has no unit today, the side that they
+  leave as it was loses its saved unit too.
 - A decisions file with nothing but white space is empty. One that's a pipe or a device is refused.
 - A decisions file with its headings in another order is refused. Their case, and spaces around them,
   are ignored as in the specs.

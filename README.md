@@ -85,8 +85,12 @@ afresh. The rows may be in any order, and a test that's left out is undecided. L
 read only from accepted rows, and notes only from rows set aside. Saved limits count as confirmed, and
 stay as they are if the guardband has shrunk. Yields and the ranking come from today's inputs.
 
+If neither the specs nor the gauge study gives a test a unit, its accepted row keeps the unit that it
+was saved with, unseen, until you accept, set aside or reopen that test. A row that was saved with no
+unit resumes, and takes today's.
+
 A decision no longer holds if its test isn't in the specs, if it was accepted in another unit than the
-spec's, or if its limits would be refused today:
+test's, or if its limits would be refused today:
 
     No longer holds: the upper limit of IDD must be at most 2.2 uA, its spec maximum minus the guardband.
     Drop 1 saved decision? [y/N]
@@ -102,7 +106,7 @@ All are UTF-8 CSV with a heading row, and other columns are ignored. sample/ has
 | File | Columns |
 |-|-|
 | Specs | `test`, `min`, `max`, and optionally `unit`. Leave `min` or `max` empty for a one-sided spec |
-| Gauge study | `test`, `repeatability`, and optionally `unit`. **The repeatability is the guardband**, in the spec's unit |
+| Gauge study | `test`, `repeatability`, and optionally `unit`. **The repeatability is the guardband**, in the test's unit |
 | Each lot | One for each test, with a row for each part. An empty cell means that it wasn't measured |
 
 In the specs and the gauge study, the unit column is the one headed `unit`, or `units` if the file has
@@ -110,7 +114,8 @@ no `unit`, in any case. **No other heading counts**, so units under `uom` or `un
 
 Units aren't converted. If both files give a test a unit, the two must be the same text, or the
 program stops with exit code 2. Case counts, so `mV`, `MV` and `V` all differ. If either file leaves
-the unit out, nothing is compared.
+the unit out, nothing is compared. A test's unit is its spec's, or else its gauge row's, and that's the
+one on the screen, in the decisions file and for resuming.
 
 **Every row of a lot that isn't blank is a part.** So take out copied lots, and rows such as LSL, USL
 or Mean, before you load them. Nothing warns you if you don't.
@@ -132,7 +137,8 @@ The proofs cover what's worked out between reading and printing. Three gaps appl
 Guardbands:
 
 - Each test's guardband comes from its own row of the gauge study, and never from a row whose unit
-  contradicts the spec's. That matching units load is only tested.
+  contradicts the spec's. If that row gives a unit, it's the test's. Which column a unit is read from,
+  and that matching units load, are only tested.
 - Rounding a number to 21 places never lowers it, and raises it no more than it must. That the
   guardband is the written repeatability, rounded in that way, is only tested.
 
@@ -193,10 +199,11 @@ Saving and resuming:
 - With `--decisions`, a decision is made only after a save has succeeded, and that save has exactly the
   decisions that you're left with. If it fails, you're at the same test with the same decisions.
 - Each test resumes with its saved decision if that still holds, and is otherwise undecided. Resumed
-  limits obey today's spec and guardband, and their unit in the file doesn't contradict the spec's.
-- Resuming keeps every saved decision, with its limits or its note, unless it was listed as no longer
-  holding and you agreed to drop it. That nothing else is listed is only tested. The unit isn't always
-  kept: a run whose specs give none erases it, so a later change of unit goes unnoticed (see REVIEWS.md).
+  limits obey today's spec and guardband, and their unit in the file doesn't contradict the test's.
+- Resuming keeps every saved decision, with its note or its limits and any unit, unless it was listed as
+  no longer holding and you agreed to drop it. That nothing else is listed is only tested.
+- Limits are accepted in the test's unit, and those that were saved with none take today's. That the
+  unit is written to the file and read back is only tested.
 - A save only replaces the file if it's found to be as this run last read or wrote it. Recovering from
   a save that fails partway is only tested.
 
@@ -209,7 +216,8 @@ has every decision that you were told of, however the program stops.
 Generated sessions, with four tests and up to three lots, are compared word for word with a plain
 model: the ranking, each card, refusal and question, the final table and the total. So are sessions
 that are saved and then resumed with changed inputs, along with their files. Both kinds are run with
-and without `--digits`. Keys are tried on a simulated terminal, and saving is tried with kills, power
+and without `--digits`. A limit's unit is followed through up to seven runs, whose files give it the
+same unit, another or none. Keys are tried on a simulated terminal, and saving is tried with kills, power
 cuts, a failing disk and three consoles at once. Scripts give the built program 500 tests on 10,000
 parts, 10,000 lots, and 100,000 saved decisions.
 

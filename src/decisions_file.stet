@@ -5,7 +5,7 @@ import ./inputs
 import ./limits { Spec }
 import ./load { Failed }
 import ./review { Decision }
-import ./saved { Saved }
+import ./saved
 
 // The umask decides who may read a new file, since it's meant to be passed on to the tester.
 const new_file_mode = 0o666
@@ -28,7 +28,7 @@ pub fn DecisionsFile.open(path: Path) -> DecisionsFile {
   DecisionsFile { path, last_saved: seen.bytes else [], seen }
 }
 
-pub fn DecisionsFile.rows(self) -> Map<Text, Saved> {
+pub fn DecisionsFile.rows(self) -> Map<Text, Decision> {
   bytes = @seen.bytes else return Map()
   text = bytes.utf8() else fail Failed { message: io.error(@path, :not_utf8).unquoted() }
   inputs.read_decisions(text) catch e { fail load.failure_in(@path, e) }

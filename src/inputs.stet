@@ -1,7 +1,8 @@
 // Reads the four kinds of CSV file: repeatabilities, spec limits, measurements and decisions.
 import csv
 import ./limits { Guardband, Limits, Spec }
-import ./saved { Saved }
+import ./review { Decision }
+import ./saved
 import ./study { Part }
 import ./value { Figure, Value }
 
@@ -68,7 +69,7 @@ pub fn read_specs(text: Str, guardbands: Map<Text, GaugeRow>) -> List<Spec> {
 
     specs.push(Spec {
       name,
-      unit: spec_unit,
+      unit: if spec_unit.is_empty() { gauged.unit } else { spec_unit },
       min: minimum,
       max: maximum,
       guardband: gauged.guardband,
@@ -97,8 +98,8 @@ pub fn read_parts(text: Str, specs: [Spec]) -> List<Part> {
 
 // Reads each test's row, in the file's order. The file is going to be replaced, so one that has
 // any other headings is refused.
-pub fn read_decisions(text: Str) -> Map<Text, Saved> {
-  var rows = Map<Text, Saved>()
+pub fn read_decisions(text: Str) -> Map<Text, Decision> {
+  var rows = Map<Text, Decision>()
   if text.trim_prefix("\u{feff}").is_blank() { return rows }
 
   var row = open(text, name => name.trim().lower_ascii())
@@ -115,18 +116,18 @@ pub fn read_decisions(text: Str) -> Map<Text, Saved> {
   rows
 }
 
-fn saved_decision(row: Sheet, name: Str) -> Saved {
+fn saved_decision(row: Sheet, name: Str) -> Decision {
   word = cell_at(row, find_column(row, "decision"))
   match word {
-    "undecided" => Saved { decision: :undecided }
+    "undecided" => :undecided
     "accepted" => {
       limits = Limits { lower: accepted_limit(row, "lower"), upper: accepted_limit(row, "upper") }
-      Saved { decision: :accepted(limits), unit: unit(row) }
+      :accepted(limits, unit(row))
     }
     "set aside" => {
       note = one_line(row, find_column(row, "note"))
       if note.is_empty() { fail invalid(row, "{name} is set aside with no note") }
-      Saved { decision: :set_aside(note) }
+      :set_aside(note)
     }
     else =>
       fail invalid(row, "decision is \"{word}\", which isn't accepted, set aside or undecided")

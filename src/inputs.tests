@@ -158,7 +158,8 @@ test "a study loads only if its units agree, with each guardband from its own ro
     gauge_file.write_row(["T{at}", unit_cell(test.gauge_unit, test.spacing), "{at}"])
     spec_unit = test.spec_unit else continue
     specs_file.write_row(["T{at}", "0", "9", unit_cell(spec_unit, Int(test.spacing) + 1)])
-    expected.push(Spec { ..spec_of("T{at}", "0", "9", "{at}"), unit: unit_cell(spec_unit, 0) })
+    unit = if spec_unit > 0 or heading == "remark" { spec_unit } else { test.gauge_unit }
+    expected.push(Spec { ..spec_of("T{at}", "0", "9", "{at}"), unit: unit_cell(unit, 0) })
     if heading != "remark"
         and spec_unit > 0
         and test.gauge_unit > 0
@@ -278,11 +279,8 @@ test "only the cells that belong to a row's decision are read" {
     B,undecided,low,high,V,ignored
     """)
   expect rows.keys() == ["C", "A", "B"]
-  expect rows.values() == [
-    Saved { decision: :accepted(between("0.5", "2.3")), unit: "mV rms" },
-    Saved { decision: :set_aside("ask design") },
-    Saved { decision: :undecided },
-  ]
+  expect rows.values()
+    == [:accepted(between("0.5", "2.3"), "mV rms"), :set_aside("ask design"), :undecided]
 }
 
 test "an empty decisions file has no decisions" {

@@ -6,7 +6,8 @@ pub data Limits { lower: Value?, upper: Value? }
 
 pub type Guardband = Figure where it >= 0
 
-// One test. A one-sided spec has no `min` or no `max`.
+// One test. A one-sided spec has no `min` or no `max`. `unit` is empty if neither the specs nor
+// the gauge study gives one.
 pub data Spec { name: Text, unit: Text = "", min: Figure?, max: Figure?, guardband: Guardband }
 
 // Why some limits can't be accepted. The values are the allowed bounds.

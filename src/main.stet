@@ -44,11 +44,11 @@ claim before Review.accept(_, _, _) {
 }
 
 // They're the limits that the latest line asked for.
-claim before Review.accept(_, test, limits) {
+claim before Review.accept(review, test, limits) {
   last Dialog.read_command(_, _, _) returned some(line)
     and last Session.run(_, typed) returned :confirm(_, choice)
     and typed == line
-    and choice.is_for(test, :accepted(limits))
+    and choice.is_for(test, :accepted(limits, review.study.specs[test].unit))
 }
 
 // Decisions only come back, are made and are saved in the functions whose claims say when.
@@ -60,7 +60,7 @@ claim never uses files except [files.read, DecisionsFile.save]
 // A decision is only saved or made if the latest line asked for it, and limits only after a yes.
 claim before save_and_decide(_, _, choice) {
   last Session.run(_, _) returned reply and match reply {
-    :decide(asked) => asked == choice and choice.decision is not :accepted(_)
+    :decide(asked) => asked == choice and choice.decision is not :accepted(_, _)
     :confirm(question, asked) =>
       asked == choice and last Dialog.confirm(_, answered) returned true and answered == question
     :say(_) | :finish => false
@@ -110,7 +110,7 @@ fn save_and_decide(edit session: Session, edit file: DecisionsFile?, choice: Cho
     session.review.is_only_change(old session.review, choice.test, choice.decision)
   }
 
-  claim if choice.decision is :accepted(_) {
+  claim if choice.decision is :accepted(_, _) {
     Review.accept returned _ or DecisionsFile.save failed _
   }
 
@@ -188,8 +188,10 @@ fn resume(take study: Study, edit file: DecisionsFile, dialog: Dialog) -> Review
   // Nothing is written unless every saved decision is kept, or the engineer agreed to drop it.
   claim before DecisionsFile.save(_, specs, decisions) {
     last DecisionsFile.rows(_) returned rows and every name, row in rows {
-      row.decision is :undecided
-        or (any test, target in specs { target.name == name and decisions[test] == row.decision })
+      row is :undecided
+        or (any test, target in specs {
+          target.name == name and saved.is_kept(row, decisions[test])
+        })
         or is_drop_agreed(name)
     }
   }

@@ -93,7 +93,7 @@ test "a unit that only one file gives isn't compared" with scenarios {
     expect result.exit_code == 0
     expect result.stdout.contains("\nAccepted ILEAK up to 95 nA.\n")
     expect result.stdout.contains("\nVOS: rank 2 of 3, guardband 0.5 mV\n")
-    expect result.stdout.contains("\nGAIN: rank 3 of 3, guardband 1\n")
+    expect result.stdout.contains("\nGAIN: rank 3 of 3, guardband 1 dB\n")
   })
 }
 

@@ -1,15 +1,17 @@
 // The engineer's decisions. Only this module can change them.
 import ./limits { Limits, Spec, is_acceptable }
-import ./saved { Saved }
+import ./saved
 import ./study { Loss, Study, Yield, is_within_all }
 
-pub type Decision = undecided | accepted(Limits) | set_aside(note: Text)
+// `unit` is the one that the limits were accepted in, or empty if no run has given one. It outlasts
+// a run in which the test has no unit.
+pub type Decision = undecided | accepted(Limits, unit: Text) | set_aside(note: Text)
 
 // The decisions file has these words too, so files that were saved depend on them.
 pub fn Decision.word(self) -> Str {
   match self {
     :undecided => "undecided"
-    :accepted(_) => "accepted"
+    :accepted(_, _) => "accepted"
     :set_aside(_) => "set aside"
   }
 }
@@ -21,9 +23,13 @@ pub fn Decision.note(self) -> Text {
 // A test keeps its spec limits until others are accepted.
 pub fn Decision.limits_in_force(self, target: Spec) -> Limits {
   match self {
-    :accepted(accepted) => accepted
+    :accepted(accepted, _) => accepted
     :undecided | :set_aside(_) => target.limits()
   }
+}
+
+pub fn Decision.unit_in_force(self, target: Spec) -> Text {
+  if self is :accepted(_, unit) { unit } else { target.unit }
 }
 
 // `decisions` has one entry for each of the study's specs.
@@ -36,12 +42,18 @@ pub type Review {
   claim @ranking == @study.ranking()
   // No accepted limit is wider than the spec less the guardband.
   claim every test, decision in @decisions {
-    if decision is :accepted(accepted) { is_acceptable(accepted, @study.specs[test]) }
+    if decision is :accepted(accepted, _) { is_acceptable(accepted, @study.specs[test]) }
+  }
+  // Nor is one ever in another unit than its test's.
+  claim every test, decision in @decisions {
+    if decision is :accepted(_, unit) {
+      @study.specs[test].unit is "" or @study.specs[test].unit == unit
+    }
   }
   // Only `accept` accepts limits, so main's rules about calling it and `resume` cover them all.
   claim every method except [accept] {
     every test, decision in @decisions {
-      if decision is :accepted(_) { (old @decisions).get(test) == decision }
+      if decision is :accepted(_, _) { (old @decisions).get(test) == decision }
     }
   }
 
@@ -55,7 +67,7 @@ pub fn Review.new(take study: Study) -> Review {
 }
 
 // Starts with the decisions that were saved and still hold. Their limits count as confirmed.
-pub fn Review.resume(take study: Study, rows: Map<Text, Saved>) -> Review {
+pub fn Review.resume(take study: Study, rows: Map<Text, Decision>) -> Review {
   claim result.study == old study
   claim result.decisions == saved.resumed(result.study.specs, rows)
 
@@ -69,13 +81,13 @@ pub fn Review.accept(edit self, test: Size, accepted: Limits) {
   require test < @decisions.size
   claim succeeds == is_acceptable(accepted, @study.specs[test])
   claim if succeeds {
-    @is_only_change(old self, test, :accepted(accepted))
+    @is_only_change(old self, test, :accepted(accepted, @study.specs[test].unit))
   } else {
     self == old self
   }
 
   if @study.specs[test].refusal(accepted) is some(reason) { fail reason }
-  @decisions[test] = :accepted(accepted)
+  @decisions[test] = :accepted(accepted, @study.specs[test].unit)
 }
 
 pub fn Review.set_aside(edit self, test: Size, note: Str) {
@@ -100,7 +112,7 @@ pub spec fn Review.is_only_change(self, before: Review, test: Int, decision: Dec
 
 pub fn Review.limits_in_force(self, test: Size) -> Limits {
   require test < @decisions.size
-  claim if @decisions[test] is :accepted(accepted) {
+  claim if @decisions[test] is :accepted(accepted, _) {
     result == accepted
   } else {
     result == @study.specs[test].limits()

@@ -5,9 +5,6 @@ import ./review { Decision }
 
 pub const headings: List<Text> = ["test", "decision", "lower", "upper", "unit", "note"]
 
-// One test's row. `unit` is the one that its limits were accepted in, or empty if none is given.
-pub data Saved { decision: Decision, unit: Text = "" }
-
 // A saved decision that no longer holds.
 pub data Lapsed { name: Text, reason: Reason }
 
@@ -30,7 +27,7 @@ pub fn written(specs: [Spec], decisions: [Decision]) -> Text {
       decision.word(),
       limits.lower?.text() else "",
       limits.upper?.text() else "",
-      target.unit,
+      decision.unit_in_force(target),
       decision.note(),
     ])
   }
@@ -38,59 +35,68 @@ pub fn written(specs: [Spec], decisions: [Decision]) -> Text {
   out.take_text()
 }
 
-pub spec fn Saved.holds_for(self, target: Spec) -> Bool {
-  :accepted(limits) = @decision else return true
-  is_acceptable(limits, target) and (@unit == target.unit or @unit == "" or target.unit == "")
+pub spec fn holds_for(row: Decision, target: Spec) -> Bool {
+  :accepted(limits, unit) = row else return true
+  is_acceptable(limits, target) and (unit == target.unit or unit == "" or target.unit == "")
 }
 
-fn Saved.objection(self, target: Spec) -> Reason? {
-  claim (result is none) == @holds_for(target)
+// It's the decision that was saved, though limits that had no unit may have gained one.
+pub spec fn is_kept(row: Decision, now: Decision) -> Bool {
+  now == row or (row is :accepted(limits, "") and now is :accepted(kept, _) and kept == limits)
+}
 
-  :accepted(limits) = @decision else return none
-  if not @unit.is_empty() and not target.unit.is_empty() and @unit != target.unit {
-    return :other_unit(@unit, target)
+fn objection(row: Decision, target: Spec) -> Reason? {
+  claim (result is none) == holds_for(row, target)
+
+  :accepted(limits, unit) = row else return none
+  if not unit.is_empty() and not target.unit.is_empty() and unit != target.unit {
+    return :other_unit(unit, target)
   }
 
   :refused(try target.refusal(limits), target)
 }
 
 // Each test's decision as it was saved, if that still holds. Any other test is undecided.
-pub fn resumed(specs: [Spec], rows: Map<Text, Saved>) -> List<Decision> {
+pub fn resumed(specs: [Spec], rows: Map<Text, Decision>) -> List<Decision> {
   claim result.size == specs.size
   claim every test, target in specs {
-    if rows.get(target.name) is some(row) and row.holds_for(target) {
-      result[test] == row.decision
+    if rows.get(target.name) is some(row) and holds_for(row, target) {
+      is_kept(row, result[test])
     } else {
       result[test] is :undecided
     }
   }
 
+  // Limits that were saved with no unit take today's.
+  claim every test, target in specs {
+    if rows.get(target.name) is some(:accepted(_, "")) and result[test] is :accepted(_, unit) {
+      unit == target.unit
+    }
+  }
+
   specs.map(target => {
     row = rows.get(target.name) else return Decision.undecided
-    if row.objection(target) is none { row.decision } else { :undecided }
+    if objection(row, target) is not none { return :undecided }
+    if row is :accepted(limits, "") { :accepted(limits, target.unit) } else { row }
   })
 }
 
 // The decisions that `resumed` leaves out, in the file's order.
-pub fn lapsed(specs: [Spec], rows: Map<Text, Saved>) -> List<Lapsed> {
+pub fn lapsed(specs: [Spec], rows: Map<Text, Decision>) -> List<Lapsed> {
   // No decision is left out without a word.
   claim every name, row in rows {
-    row.decision is :undecided
-      or (any target in specs { target.name == name and row.holds_for(target) })
+    row is :undecided
+      or (any target in specs { target.name == name and holds_for(row, target) })
       or any dropped in result { dropped.name == name }
   }
 
   by_name = Map.of(specs, target => (target.name, target))
   var found = List<Lapsed>()
   for name, row in rows {
-    if row.decision is :undecided { continue }
-    objection = if by_name.get(name) is some(target) {
-      row.objection(target)
-    } else {
-      :not_in_specs
-    }
+    if row is :undecided { continue }
+    why = if by_name.get(name) is some(target) { objection(row, target) } else { :not_in_specs }
 
-    if objection is some(reason) { found.push(Lapsed { name, reason }) }
+    if why is some(reason) { found.push(Lapsed { name, reason }) }
   }
 
   found

@@ -14,7 +14,7 @@ fn specs() -> List<Spec> {
 
 test "every test gets a row, with the limits that are in force" {
   decisions: List<Decision> = [
-    :accepted(between("1.1888", "1.2112")),
+    :accepted(between("1.1888", "1.2112"), "V"),
     :set_aside("noisy, redo"),
     :undecided,
   ]
@@ -28,14 +28,14 @@ test "every test gets a row, with the limits that are in force" {
 }
 
 fn read_back(target: Spec, decision: Decision) -> Decision? {
-  inputs.read_decisions(written([target], [decision])).get(target.name)?.decision
+  inputs.read_decisions(written([target], [decision])).get(target.name)
 }
 
 test "the largest and smallest proposed limits read back" {
   figure = each("999999999999999.999999999999999999999", "1e-21")
   target = each(spec_of("A", figure, "", figure), spec_of("A", "", "-{figure}", figure))
   digits: Digits? = each(none, 1, 15)
-  accepted = Decision.accepted(target.proposed(digits))
+  accepted = Decision.accepted(target.proposed(digits), "")
   expect read_back(target, accepted) == accepted
 }
 
@@ -67,12 +67,13 @@ test "any name and unit that load read back" (name: Text, unit: Text) {
     return
   }
 
-  decision = Decision.accepted(loaded[0].proposed(none))
-  expect inputs.read_decisions(written(loaded, [decision])).get(loaded[0].name)
-    == Saved { decision, unit: loaded[0].unit }
+  decision = Decision.accepted(loaded[0].proposed(none), loaded[0].unit)
+  expect read_back(loaded[0], decision) == decision
 }
 
-fn rows_of(text: Str) -> Map<Text, Saved> { inputs.read_decisions("{headings.join(",")}\n{text}") }
+fn rows_of(text: Str) -> Map<Text, Decision> {
+  inputs.read_decisions("{headings.join(",")}\n{text}")
+}
 
 fn objections(targets: [Spec], text: Str) -> List<Text> {
   lapsed(targets, rows_of(text)).map(dropped => views.no_longer_holds(dropped))
@@ -81,7 +82,7 @@ fn objections(targets: [Spec], text: Str) -> List<Text> {
 test "decisions come back in any order, and a test that's left out is undecided" {
   rows = "GONE,undecided,,,,\nGAIN,set aside,1,2,V,later\nVREF,accepted,1.19,1.2112,V,"
   expect resumed(specs(), rows_of(rows))
-    == [:accepted(between("1.19", "1.2112")), :undecided, :set_aside("later")]
+    == [:accepted(between("1.19", "1.2112"), "V"), :undecided, :set_aside("later")]
   expect objections(specs(), rows) == []
 }
 

@@ -169,6 +169,20 @@ test "a save that fails leaves me at the same test with the same decisions" with
   })
 }
 
+test "a limit keeps its saved unit if the decision that would replace it can't be saved"
+    with scenarios {
+  with_tool(() => {
+    write_file("specs.csv", "test,min,max\nIDD,,2.5\nGAIN,58,\n")
+    write_file("decisions.csv", "{headings}IDD,accepted,,2.3,uA,\n")
+    app = start_review()
+    set_disk_fault(:full)
+    send(app, "show IDD\n" + each("accept\ny\n", "aside later\n", "reopen\n"), "Not saved")
+    set_disk_fault(:ok)
+    send(app, "accept GAIN\ny\n", "Accepted GAIN")
+    expect read_file("decisions.csv") == "{headings}IDD,accepted,,2.3,uA,\nGAIN,accepted,59,,,\n"
+  })
+}
+
 const changed_reply =
   "\nNot saved, so nothing changed: decisions.csv: it has changed since it was read\n"
 

@@ -47,12 +47,12 @@ pub fn Session.run(edit self, line: Str) -> Reply {
   // No command decides anything by itself, and limits can only be put up to be confirmed.
   claim Review.accept never called
   claim @review == old @review
-  claim if result is :decide(choice) { choice.decision is not :accepted(_) }
+  claim if result is :decide(choice) { choice.decision is not :accepted(_, _) }
 
   // It only asks about limits that can be accepted, and the question is about those same limits.
   claim if result is :confirm(question, choice) {
     @allows(choice)
-      and choice.decision is :accepted(limits)
+      and choice.decision is :accepted(limits, _)
       and question == views.question(@review, choice.test, limits)
   }
 
@@ -68,7 +68,7 @@ pub fn Session.decide(edit self, choice: Choice) -> Text {
   require choice.test < @review.decisions.size
   proved require @allows(choice)
   claim Review.accept never failed
-  claim if choice.decision is :accepted(_) { Review.accept returned _ }
+  claim if choice.decision is :accepted(_, _) { Review.accept returned _ }
   claim @review.is_only_change(old @review, choice.test, choice.decision)
   claim if choice.decision is :undecided {
     @current == choice.test
@@ -86,7 +86,7 @@ pub fn Session.decide(edit self, choice: Choice) -> Text {
 
   test = choice.test
   match choice.decision {
-    :accepted(limits) => @review.accept(test, limits) catch _ { never }
+    :accepted(limits, _) => @review.accept(test, limits) catch _ { never }
     :set_aside(note) => @review.set_aside(test, note)
     :undecided => {
       @review.reopen(test)
@@ -129,12 +129,15 @@ fn Session.carry_out(edit self, command: Command) -> Reply {
 fn Session.offer(self, test: Size, limits: Limits) -> Reply {
   target = @review.study.specs[test]
   if target.refusal(limits) is some(reason) { return :say(views.refusal(target, reason)) }
-  :confirm(views.question(@review, test, limits), Choice { test, decision: :accepted(limits) })
+  :confirm(views.question(@review, test, limits), Choice {
+    test,
+    decision: :accepted(limits, target.unit),
+  })
 }
 
 // When only one limit is typed, the other comes from these.
 fn Session.starting_limits(self) -> Limits {
-  if @review.decisions[@current] is :accepted(accepted) { return accepted }
+  if @review.decisions[@current] is :accepted(accepted, _) { return accepted }
   @review.study.proposed(@current)
 }
 

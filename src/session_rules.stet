@@ -34,7 +34,7 @@ spec fn Session.subject(self, command: Command) -> Size? {
 // accepted, or else as proposed.
 spec fn Session.typed_limits(self, test: Size, command: Command) -> Limits {
   proposed = @review.study.proposed(test)
-  kept = if @review.decisions[test] is :accepted(accepted) { accepted } else { proposed }
+  kept = if @review.decisions[test] is :accepted(accepted, _) { accepted } else { proposed }
   match command {
     :lower(lower) => Limits { lower, upper: kept.upper }
     :upper(upper) => Limits { lower: kept.lower, upper }
@@ -49,7 +49,7 @@ spec fn Session.asks_or_refuses(self, test: Size, limits: Limits, reply: Reply) 
   if target.refusal(limits) is some(reason) {
     reply is :say(text) and text == views.refusal(target, reason)
   } else {
-    reply is :confirm(_, choice) and choice.is_for(test, :accepted(limits))
+    reply is :confirm(_, choice) and choice.is_for(test, :accepted(limits, target.unit))
   }
 }
 
@@ -58,8 +58,9 @@ pub spec fn Choice.is_for(self, test: Int, decision: Decision) -> Bool {
 }
 
 pub spec fn Session.allows(self, choice: Choice) -> Bool {
-  :accepted(limits) = choice.decision else return true
-  @review.study.specs.get(choice.test) is some(target) and is_acceptable(limits, target)
+  :accepted(limits, unit) = choice.decision else return true
+  target = @review.study.specs.get(choice.test) else return false
+  is_acceptable(limits, target) and unit == target.unit
 }
 
 // The console is at the next undecided test, or still at this one if there's none.

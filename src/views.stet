@@ -56,7 +56,7 @@ pub fn card(review: Review, test: Size) -> Text {
     limits_row("Proposed", proposed, at_proposed) + [change(at_spec, at_proposed)],
   ]
 
-  if review.decisions[test] is :accepted(accepted) {
+  if review.decisions[test] is :accepted(accepted, _) {
     at_accepted = review.study.yield_at(test, accepted)
     rows.push(limits_row("Accepted", accepted, at_accepted) + [change(at_spec, at_accepted)])
   }
@@ -134,7 +134,7 @@ pub fn outcome(review: Review, test: Size) -> Text {
   target = review.study.specs[test]
   match review.decisions[test] {
     :undecided => "{target.name} is undecided."
-    :accepted(accepted) => "Accepted {target.name} {range(accepted, target.unit)}."
+    :accepted(accepted, _) => "Accepted {target.name} {range(accepted, target.unit)}."
     :set_aside(_) => "Set {target.name} aside. It keeps its spec limits."
   }
 }
