@@ -272,3 +272,71 @@ test "a lot that's given as the decisions file is safe" with scenarios {
     expect read_file("lot_b.csv") == lot
   })
 }
+
+test "a TEST with spaces only finds a name that has its words in that order" with scenarios {
+  with_tool(() => {
+    write_file(
+      "specs.csv",
+      "test,min,max,unit\nXTALK CH1 to CH2,,-60,dB\nXTALK CH2 to CH1,,-60,dB\nPSRR VDD VOUT,60,,dB\nIDD_SLEEP,,2.5,uA\n",
+    )
+    write_file(
+      "gauge.csv",
+      "test,repeatability\nXTALK CH1 to CH2,1\nXTALK CH2 to CH1,1\nPSRR VDD VOUT,1\nIDD_SLEEP,0.2\n",
+    )
+    write_file(
+      "lot.csv",
+      "XTALK CH1 to CH2,XTALK CH2 to CH1,PSRR VDD VOUT,IDD_SLEEP\n-70,-70,65,2\n-70,-70,60.5,2\n",
+    )
+    expect_transcript(
+      "specs.csv gauge.csv lot.csv",
+      "lower 62\ny\nreopen PSRR VOUT VDD\nshow CH2 to CH1\nshow idd slp\naccept slp idd\n",
+      0,
+      """
+        Loaded 4 tests and 2 parts. Type help for the commands.
+
+        #  Test              Parts lost  At spec  At proposed  Decision
+        1  PSRR VDD VOUT              1  100.00%       50.00%  undecided
+        2  XTALK CH1 to CH2           0  100.00%      100.00%  undecided
+        3  XTALK CH2 to CH1           0  100.00%      100.00%  undecided
+        4  IDD_SLEEP                  0  100.00%      100.00%  undecided
+
+        PSRR VDD VOUT: rank 1 of 4, guardband 1 dB
+                    Lower  Upper  Passing    Yield      Change
+          Spec         60   none      2/2  100.00%
+          Proposed     61   none      1/2   50.00%  -50.00 pts
+        PSRR VDD VOUT> lower 62
+        Accept PSRR VDD VOUT from 62 dB up, for a yield of 50.00% (-50.00 pts)? [y/N] y
+        Accepted PSRR VDD VOUT from 62 dB up.
+
+        XTALK CH1 to CH2: rank 2 of 4, guardband 1 dB
+                    Lower  Upper  Passing    Yield    Change
+          Spec       none    -60      2/2  100.00%
+          Proposed   none    -61      2/2  100.00%  0.00 pts
+        XTALK CH1 to CH2> reopen PSRR VOUT VDD
+        No test matches "PSRR VOUT VDD".
+        XTALK CH1 to CH2> show CH2 to CH1
+
+        XTALK CH2 to CH1: rank 3 of 4, guardband 1 dB
+                    Lower  Upper  Passing    Yield    Change
+          Spec       none    -60      2/2  100.00%
+          Proposed   none    -61      2/2  100.00%  0.00 pts
+        XTALK CH2 to CH1> show idd slp
+
+        IDD_SLEEP: rank 4 of 4, guardband 0.2 uA
+                    Lower  Upper  Passing    Yield    Change
+          Spec       none    2.5      2/2  100.00%
+          Proposed   none    2.3      2/2  100.00%  0.00 pts
+        IDD_SLEEP> accept slp idd
+        No test matches "slp idd".
+
+        Test           Decision  Lower  Upper  Unit  At spec     Now      Change  Note
+        PSRR VDD VOUT  accepted     62   none  dB    100.00%  50.00%  -50.00 pts
+        Undecided, and left at spec limits: 3 tests
+        Total yield at spec: 100.00% (2/2)
+        Total yield now:     50.00% (1/2)
+        Total yield change:  -50.00 pts
+
+        """,
+    )
+  })
+}
