@@ -83,3 +83,46 @@ test "Tab and commands find the tests that have the typed letters, in whatever c
 
   expect found == expected.size
 }
+
+// Few letters make it likely that a name has a fragment's letters, but in another order.
+table Key | typed: Str | letter: Letter? {
+  v       | "v"        | 0
+  i       | "I"        | 1
+  line    | "_"        | 7
+  space   | " "        | none
+  tab     | "\t"       | none
+}
+
+type Keys = List<Key> where 1 <= it.size <= 6
+
+fn spelled(keys: [Key]) -> Text { keys.map(key => key.typed).join("").trim() }
+
+fn letters(keys: [Key]) -> List<(Letter, u8)> {
+  keys.filter_map(key => key.letter.map(letter => (letter, u8(0))))
+}
+
+test "a fragment finds just the names that have its letters in order, however it's spaced" (
+  words: List<Keys>,
+  fragment: Keys,
+) {
+  // With a suffix, no name is whole.
+  test_names = words.map(word => "{spelled(word)}9")
+  expected = List
+    .filled_by(words.size, at => Size(at))
+    .filter(at => has_in_order(letters(words[at]), letters(fragment)))
+  expect complete(test_names, "show {spelled(fragment)}").candidates.sorted()
+    == expected.map(at => test_names[at]).sorted()
+
+  match names.find(test_names, spelled(fragment)) {
+    :one(test) => expect expected == [test]
+    :several(tests) => expect tests.size > 1 and tests.sorted() == expected
+    :nothing => expect expected == []
+  }
+}
+
+test "a whole name wins over one that only differs in its spaces" (others: List<Keys>, name: Keys) {
+  whole = "I{spelled(name)}v"
+  test_names = [whole.replace(" ", "")] + others.map(other => spelled(other)) + [whole]
+  expect complete(test_names, "show {whole}").candidates.first() == whole
+  expect names.find(test_names, whole) is :one(test) and test_names[test] == whole
+}
