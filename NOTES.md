@@ -35,6 +35,7 @@
     that `accept` asks about.
 16. `--digits` never changes a limit that I typed or saved, or whether it's allowed.
 17. A limit that I accepted in one unit never resumes in another, whatever runs came between.
+18. A fragment never finds a test whose name lacks its letters in order.
 
 ## Other rules
 - The guardband is the repeatability itself, and not a multiple of it. A floor that guards by three
@@ -62,7 +63,8 @@
   one space.
 - A typed TEST is a whole name, or a fragment that matches just one test. Otherwise the command does
   nothing, and the current test stays the same. A fragment matches the names that have its letters in
-  order. Case only counts in choosing between whole names, such as fT and FT.
+  order, ignoring accents, and any ASCII spaces or tabs in the fragment. Tab matches in the same way,
+  and offers a whole name first. Case only counts in choosing between whole names, such as fT and FT.
 - `lower` and `upper` leave the other limit as it was accepted, or else as proposed.
 - The open side of a one-sided spec may be given any limit, or `none`.
 - A lower limit may equal the upper one, but not be above it. If the guardband is more than half the

@@ -38,6 +38,9 @@ name that counts is the longest whole one that the note starts with, in any case
 or the note's end. A run of spaces counts as one. If there's no such name, or the current test's name
 matches at that length, the current test is set aside.
 
+A TEST is a whole name, or a fragment whose letters just one name has, in the order typed. Spaces in a
+fragment are ignored, so `idd slp` finds IDD_SLEEP, and `slp idd` doesn't.
+
 Tab completes commands and test names, so `slp` and Tab gives `show IDD_SLEEP`. Up and Ctrl-R recall
 this session's commands, and Ctrl-C drops the line or the question.
 

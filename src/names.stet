@@ -6,10 +6,13 @@ import extra/fuzzy
 pub type Found = one(Size) | several(List<Size>) | nothing
 
 // The positions of the names that have the fragment's letters in order, in any case, with the best
-// match first.
+// match first. Its spaces only count in telling a whole name, which is the best match of all.
 pub fn matching(names: [Text], fragment: Str) -> List<Size> {
-  // A query that has a capital would match case.
-  fuzzy.query(unicode.lower_simple(fragment)).best_match_indexes(names, names.size)
+  // A query that has a capital would match case, and one with spaces its words in any order.
+  letters = unicode.lower_simple(fragment).words().list().join("")
+  var found = fuzzy.query(letters).best_match_indexes(names, names.size)
+  found.sort_by_int(at => if unicode.equals_no_case(names[at], fragment) { 0 } else { 1 })
+  found
 }
 
 // A whole name wins over the longer names that contain it. Otherwise this never guesses.
