@@ -296,6 +296,26 @@ test "a terminal that can't edit lines still reads them" with scenarios {
   })
 }
 
+// The simulated terminal doesn't turn the key into a signal, as a real one does.
+test "without line editing, Ctrl-C drops the question, and the next line is a command"
+    with scenarios {
+  with_tool(() => {
+    app = start_command("TERM=dumb {files}", has_terminal: true)
+    press(
+      app,
+      "upper 7\ry\rshow VOUT\raccept\r",
+      "from 2 to 8 V, for a yield of 20.00% (-60.00 pts)? [y/N]",
+    )
+    app.signal(:int)
+    press(app, "", "\nNot accepted.\nVOUT>")
+    press(app, "show VREF\r", "VREF>")
+    app.type_text("aside noisy\rdone\r")
+    expect app.wait_for_exit(1s) == 0
+    expect screen(app).contains("VOUT  accepted       2      7")
+    expect screen(app).contains("VREF  set aside")
+  })
+}
+
 test "with its output redirected, the dialog stays on the screen" with scenarios {
   with_tool(() => {
     app = start_command(files, has_piped_output: true, has_terminal: true)

@@ -268,6 +268,18 @@ test "at a terminal, Enter, no, Ctrl-C and Ctrl-D all keep the file" with scenar
   })
 }
 
+test "without line editing, Ctrl-C keeps the file, even if a yes follows it" with scenarios {
+  with_tool(() => {
+    write_file("decisions.csv", outdated)
+    app = start_command("TERM=dumb {command}", has_piped_output: true, has_terminal: true)
+    press(app, "", "[y/N]")
+    app.signal(:int)
+    app.type_text(each("", "y\r"))
+    expect app.wait_for_exit(1s) == 2 and app.stdout() == ""
+    expect read_file("decisions.csv") == outdated
+  })
+}
+
 const doubt = ", and it may have been replaced all the same"
 
 // Asks to reopen IDD, which has been accepted, on a disk that `spoil` has made fail. Returns the
