@@ -36,6 +36,7 @@
 16. `--digits` never changes a limit that I typed or saved, or whether it's allowed.
 17. A limit that I accepted in one unit never resumes in another, whatever runs came between.
 18. A fragment never finds a test whose name lacks its letters in order.
+19. A question that I drop with Ctrl-C changes nothing, and my next line is never its answer.
 
 ## Other rules
 - The guardband is the repeatability itself, and not a multiple of it. A floor that guards by three
@@ -74,6 +75,8 @@
 - `aside` takes no TEST, and doesn't ask before it replaces the current test's accepted limits. Only a
   whole name at the start of its note refuses it, so `aside VREF: noisy` sets the current test aside.
 - Only y or yes confirms. In piped input, the line after a question is always taken as its answer.
+- Without line editing, Ctrl-C at the command prompt drops the line, but prints no new prompt. At any
+  terminal, a Ctrl-C that comes before a question is shown doesn't drop it.
 - The final table lists the decided tests, and counts the others.
 - Percentages have two decimal places, or more if that's needed to show a single part.
 - Without `--decisions`, nothing is saved. If the program is terminated at the line editor's prompt

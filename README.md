@@ -98,7 +98,7 @@ test's, or if its limits would be refused today:
     No longer holds: the upper limit of IDD must be at most 2.2 uA, its spec maximum minus the guardband.
     Drop 1 saved decision? [y/N]
 
-Anything but a yes exits with 2, and leaves the file untouched. So does a bad file, such as one with
+Anything but a yes, including Ctrl-C, exits with 2, and leaves the file untouched. So does a bad file, such as one with
 any other headings, a test listed twice, an unknown decision, an accepted limit that isn't a number,
 or a row set aside with no note.
 
@@ -196,6 +196,8 @@ Confirmation:
 - Each yes accepts those limits once, unless they can't be saved.
 - In piped input, or on a terminal without line editing, a yes is y or yes in any case, and nothing
   else. On other terminals that's only tested.
+- Without line editing, a question gets no answer once a Ctrl-C has been noticed. Noticing it, and
+  keeping the next line as a command, are only tested.
 
 Saving and resuming:
 
@@ -222,7 +224,7 @@ that are saved and then resumed with changed inputs, along with their files. Bot
 and without `--digits`. A limit's unit is followed through up to seven runs, whose files give it the
 same unit, another or none. Keys are tried on a simulated terminal, and saving is tried with kills, power
 cuts, a failing disk and three consoles at once. Scripts give the built program 500 tests on 10,000
-parts, 10,000 lots, and 100,000 saved decisions.
+parts, 10,000 lots, and 100,000 saved decisions, and press Ctrl-C at a real terminal.
 
 ## What's checked as it runs
 

@@ -164,7 +164,7 @@ fn converse(edit session: Session, edit dialog: Dialog, edit file: DecisionsFile
 }
 
 // Anything but a yes is a no, even a signal or input that can't be read.
-fn agrees_to_drop(lapsed: [Lapsed], dialog: Dialog) -> Bool {
+fn agrees_to_drop(lapsed: [Lapsed], edit dialog: Dialog) -> Bool {
   claim if result {
     Dialog.confirm(_, views.drop_question(lapsed.size)) returned true
   }
@@ -184,7 +184,7 @@ spec fn is_drop_agreed(name: Str) -> Bool {
 }
 
 // Brings back the file's decisions, and writes it for the first time.
-fn resume(take study: Study, edit file: DecisionsFile, dialog: Dialog) -> Review {
+fn resume(take study: Study, edit file: DecisionsFile, edit dialog: Dialog) -> Review {
   // Nothing is written unless every saved decision is kept, or the engineer agreed to drop it.
   claim before DecisionsFile.save(_, specs, decisions) {
     last DecisionsFile.rows(_) returned rows and every name, row in rows {
@@ -210,7 +210,7 @@ fn resume(take study: Study, edit file: DecisionsFile, dialog: Dialog) -> Review
 
   rows = file.rows()
   lapsed = saved.lapsed(study.specs, rows)
-  if not lapsed.is_empty() and not agrees_to_drop(lapsed, dialog) {
+  if not lapsed.is_empty() and not agrees_to_drop(lapsed, edit dialog) {
     fail Failed { message: "no decision was dropped, and the decisions file is as it was" }
   }
 
@@ -219,19 +219,19 @@ fn resume(take study: Study, edit file: DecisionsFile, dialog: Dialog) -> Review
   review
 }
 
-fn begin(options: Options, dialog: Dialog) -> (Review, DecisionsFile?) {
+fn begin(options: Options, edit dialog: Dialog) -> (Review, DecisionsFile?) {
   lots = options.lots.map(lot => lot.path())
   study = load.study(options.specs.path(), options.gauge.path(), lots, options.digits)
   named = options.decisions else return (Review(study), none)
   var file = DecisionsFile.open(named.path())
-  review = resume(study, edit file, dialog)
+  review = resume(study, edit file, edit dialog)
   (review, file)
 }
 
 fn main() -> u8 {
   options = cli.read<Options>("guardband") catch e { return cli.report(e) }
   var dialog = Dialog.open()
-  var (review, file) = begin(options, dialog) catch e {
+  var (review, file) = begin(options, edit dialog) catch e {
     return io.report(2, "guardband: {system.unquoted_line(e.message)}")
   }
 
