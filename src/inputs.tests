@@ -319,3 +319,51 @@ test "an accepted limit is never rounded or guessed" {
   expect row_problem("A,accepted,,{cell},,")
     == "2: upper is \"{cell}\", which isn't {value.figure_form}"
 }
+
+const blank_cells: List<Text> = ["", " ", "\t", "\u{a0}", `""`, "\" \n\""]
+
+type BlankCell = Int where 0 <= it < 6
+
+// It goes in above the file's row at `position`, which wraps round, or after the last.
+data BlankRow { position: u8, cells: List<BlankCell>, has_cr: Bool }
+
+fn BlankRow.written(self) -> Text {
+  @cells.map(cell => blank_cells[cell]).join(",") + if @has_cr { "\r\n" } else { "\n" }
+}
+
+fn with_blanks(text: Str, blanks: [BlankRow]) -> Text {
+  lines = text.lines()
+  var file = ""
+  for at in 0..=lines.size {
+    for blank in blanks {
+      if Int(blank.position) % (lines.size + 1) == at { file.add(blank.written()) }
+    }
+
+    if lines.get(at) is some(line) { file.add("{line}\n") }
+  }
+
+  file
+}
+
+test "blank rows change nothing that's read from any file, wherever they are" (
+  blanks: List<BlankRow>,
+) {
+  expect read_guardbands(with_blanks("test,repeatability\nA,0.5\nB,0\nUNUSED,1", blanks)) == gauge()
+  expect read_specs(with_blanks("test,min,max\nA,1,9\nB,,3e-6", blanks), gauge()) == two_specs()
+  expect read_parts(with_blanks("A,B\n5,2e-6\n7,", blanks), two_specs())
+    == study_of(two_specs(), ["5,2e-6", "7,"]).parts
+  expect read_decisions(with_blanks("{decision_headings}\nA,set aside,,,,later", blanks)).get("A")
+    == Decision.set_aside("later")
+
+  expect read_decisions(with_blanks("", blanks)).is_empty()
+  expect lot_problem(with_blanks("", blanks)) == lot_problem("")
+}
+
+test "line numbers count the blank rows above the headings" (blanks: List<BlankRow>) {
+  top = each("", "\u{feff}") + with_blanks("", blanks)
+  line = top.count("\n") + 1
+  expect lot_problem("{top}A,B,B") == "{line}: two columns are named B"
+  expect lot_problem("{top}A,B\n1,nan") == "{line + 1}: B is \"nan\", which isn't a number"
+  expect decisions_problem("{top},x")
+    == "{line}: a decisions file has the headings {decision_headings}"
+}
