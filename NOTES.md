@@ -53,7 +53,8 @@
 - A measurement that's exactly on a limit is within it.
 - Tests that lose the same yield keep the order of the specs file. Decisions don't change the ranking.
 - Lots are taken as they stand, with no warning. A retested part that has two rows counts twice, and
-  a file that's cut off inside its last number is read as it is. A row with every cell empty is skipped.
+  a file that's cut off inside its last number is read as it is.
+- Line numbers in messages count the blank rows that are skipped.
 - Bad input stops the program before the review, with exit code 2. That includes a test that's listed
   twice, has no limits, has its min above its max, has a missing or negative repeatability, or has no
   column in one of the lots. It also includes a lot that's empty or named twice, a cell such as NaN,
@@ -87,7 +88,8 @@
   stand, so a spreadsheet may take a note that starts with = for a formula.
 - `lower` and `upper` accept both limits anew. So if the test has no unit today, the side that they
   leave as it was loses its saved unit too.
-- A decisions file with nothing but white space is empty. One that's a pipe or a device is refused.
+- A decisions file with nothing but white space or blank rows is empty. One that's a pipe or a device
+  is refused.
 - A decisions file with its headings in another order is refused. Their case, and spaces around them,
   are ignored as in the specs.
 - A decision's word has to be in lower case. `none` isn't a number there, and nor is a limit with more

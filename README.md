@@ -104,7 +104,8 @@ or a row set aside with no note.
 
 ## The input files
 
-All are UTF-8 CSV with a heading row, and other columns are ignored. sample/ has made-up ones.
+All are UTF-8 CSV with a heading row, and other columns are ignored. Rows whose cells are all blank are
+skipped, even above the headings, here and in the decisions file. sample/ has made-up files.
 
 | File | Columns |
 |-|-|

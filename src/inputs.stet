@@ -100,9 +100,10 @@ pub fn read_parts(text: Str, specs: [Spec]) -> List<Part> {
 // any other headings is refused.
 pub fn read_decisions(text: Str) -> Map<Text, Decision> {
   var rows = Map<Text, Decision>()
-  if text.trim_prefix("\u{feff}").is_blank() { return rows }
+  if text.trim_prefix("\u{feff}").is_blank() { return rows }  // A lone CR isn't valid CSV.
 
   var row = open(text, name => name.trim().lower_ascii())
+  if row.headings.is_empty() { return rows }
   if row.headings != saved.headings {
     fail invalid(row, "a decisions file has the headings {saved.headings.join(",")}")
   }
@@ -201,22 +202,26 @@ fn each_row(text: Str, columns: [Str], handle: fn(Sheet) fails Invalid) {
   while next_row(edit row) { handle(row) }
 }
 
+// A file with nothing but blank rows has no headings.
 fn open(text: Str, rename: fn(Str) -> Text) -> Sheet {
   var reader = csv.reader(text, ','), columns = Map<Text, List<Size>>()
-  _ = reader.next() catch e { fail malformed(e) }
-  headings = reader.row.map(cell => rename(cell))
+  headings = if next_filled_row(edit reader) { reader.row.map(cell => rename(cell)) } else { [] }
   for at, heading in headings { columns.get_or_insert(heading, []).push(at) }
   Sheet { heading_line: reader.line, headings, columns, reader }
 }
 
-// Skips rows with nothing but commas, which is how a spreadsheet saves a blank row.
 fn next_row(edit sheet: Sheet) -> Bool {
+  if not next_filled_row(edit sheet.reader) { return false }
+  if sheet.reader.row.size == sheet.headings.size { return true }
+  fail invalid(sheet, "{csv.ErrorKind.wrong_cell_count.message()}")
+}
+
+// Skips rows with nothing but commas, which is how a spreadsheet saves a blank row.
+fn next_filled_row(edit reader: csv.Reader) -> Bool {
   loop {
-    has_row = sheet.reader.next() catch e { fail malformed(e) }
+    has_row = reader.next() catch e { fail malformed(e) }
     if not has_row { return false }
-    if sheet.reader.row.all(cell => cell.is_blank()) { continue }
-    if sheet.reader.row.size == sheet.headings.size { return true }
-    fail invalid(sheet, "{csv.ErrorKind.wrong_cell_count.message()}")
+    if not reader.row.all(cell => cell.is_blank()) { return true }
   }
 }
 

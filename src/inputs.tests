@@ -284,7 +284,8 @@ test "only the cells that belong to a row's decision are read" {
 }
 
 test "an empty decisions file has no decisions" {
-  expect read_decisions(each("", "\n", "\u{feff}", " \r\n", decision_headings)).is_empty()
+  expect read_decisions(each("", "\n", "\u{feff}", " \r\n", "\r", ",,,,,", decision_headings))
+    .is_empty()
 }
 
 test "a decisions file with any other headings is refused" {
@@ -294,7 +295,7 @@ test "a decisions file with any other headings is refused" {
     "test,decision,lower,upper,unit,note,owner",
     "test,decision,upper,lower,unit,note",
     "test,decision,lower,upper,units,note",
-    ",,,,,",
+    ",,,,,note",
   )
   expect decisions_problem(headings) == "1: a decisions file has the headings {decision_headings}"
 }
