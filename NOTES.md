@@ -1,14 +1,8 @@
 # Notes
 
 ## Open questions
-- **With `--digits`, what if the nearest number is outside the guardband?** A lower limit of 1.1849 is
-  nearest to 1.18, which rule 1 forbids. So it goes to the nearest number that's allowed, 1.19. In
-  effect a lower limit always rounds up and an upper one down, as in all of the ticket's examples.
-- **What if the guardband allows some limits, but no number with N digits?** With `--digits 1`, 1.1888
-  to 1.2112 would become 2 to 1. For now both limits are proposed unrounded, and the card says so.
-- **Should `lower` or `upper` be refused if it crosses the rounded side that it leaves as proposed?** For
-  now it is, like any crossed limits: `lower 1.2111` against a proposed 1.21. That takes a typed limit
-  with more than N digits, and `limits 1.2111 1.2111` is still allowed.
+- **Is a letter with an accent the same letter, for rule 18?** For now it is, so `show resume` finds
+  RÉSUMÉ, and `show é` finds a name that only has a plain e. A whole name has to have the same accents.
 
 ## Rules that must always hold
 1. No lower limit that I accept is below the spec minimum plus the guardband, and no upper limit is
@@ -33,7 +27,7 @@
 14. If a decision can't be saved, I stay at the same test with the same decisions.
 15. The proposed limits on a test's card are the ones that its rank is worked out from, and the ones
     that `accept` asks about.
-16. `--digits` never changes a limit that I typed or saved, or whether it's allowed.
+16. `--digits` never changes a limit that I typed or saved, or whether a pair of limits is allowed.
 17. A limit that I accepted in one unit never resumes in another, whatever runs came between.
 18. A fragment never finds a test whose name lacks its letters in order.
 19. A question that I drop with Ctrl-C changes nothing, and my next line is never its answer.
@@ -65,9 +59,11 @@
   one space.
 - A typed TEST is a whole name, or a fragment that matches just one test. Otherwise the command does
   nothing, and the current test stays the same. A fragment matches the names that have its letters in
-  order, ignoring accents, and any ASCII spaces or tabs in the fragment. Tab matches in the same way,
-  and offers a whole name first. Case only counts in choosing between whole names, such as fT and FT.
-- `lower` and `upper` leave the other limit as it was accepted, or else as proposed.
+  order, ignoring the fragment's spaces and tabs, though not a no-break space. Tab matches in the same
+  way, and offers a whole name first. Case only counts in choosing between whole names, such as fT and FT.
+- `lower` and `upper` leave the other limit as it was accepted, or else as proposed. They're refused
+  if they cross it, even if it's a rounded proposal: `lower 1.2111` is refused against a proposed 1.21,
+  though `limits 1.2111 1.2111` is allowed.
 - The open side of a one-sided spec may be given any limit, or `none`.
 - A lower limit may equal the upper one, but not be above it. If the guardband is more than half the
   spec's width, no limits can be accepted, and the test is ranked as losing all of its good parts.

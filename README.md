@@ -140,9 +140,9 @@ The proofs cover what's worked out between reading and printing. Three gaps appl
 
 Guardbands:
 
-- Each test's guardband comes from its own row of the gauge study, and never from a row whose unit
-  contradicts the spec's. If that row gives a unit, it's the test's. Which column a unit is read from,
-  and that matching units load, are only tested.
+- Each test's guardband comes from its own row of the gauge study, and never from a row in another unit
+  than the test's. That the test's unit is its spec's if there is one, which column a unit is read
+  from, and that matching units load, are only tested.
 - Rounding a number to 21 places never lowers it, and raises it no more than it must. That the
   guardband is the written repeatability, rounded in that way, is only tested.
 
