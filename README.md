@@ -98,9 +98,9 @@ test's, or if its limits would be refused today:
     No longer holds: the upper limit of IDD must be at most 2.2 uA, its spec maximum minus the guardband.
     Drop 1 saved decision? [y/N]
 
-Anything but a yes, including Ctrl-C, exits with 2, and leaves the file untouched. So does a bad file, such as one with
-any other headings, a test listed twice, an unknown decision, an accepted limit that isn't a number,
-or a row set aside with no note.
+Anything but a yes, including Ctrl-C, exits with 2, and leaves the file untouched. So does a bad file,
+such as one with any other headings, a test listed twice, an unknown decision, an accepted limit that
+isn't a number, or a row set aside with no note.
 
 ## The input files
 

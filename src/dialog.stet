@@ -150,6 +150,8 @@ fn Dialog.read_typed(edit self, ctrl_c: sockets.SignalQueue, is_question: Bool) 
   }
 
   if @unread.is_empty() { return none }
+
+  // A byte-order mark that was pasted in is dropped, as it is from a piped line.
   (line, rest) = @unread.cut('\n')
   typed = Text(line.utf8_lossy().trim_prefix("\u{feff}"))
   @unread = copy (rest else [])
