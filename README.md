@@ -1,16 +1,40 @@
 # Guardband Review Console
 
-Walks you through the tests whose new guardbands cost the most yield. For each one you accept the
-proposed limits, type different ones, or set the test aside with a note. Any limit that's wider than
-the spec less the guardband is refused. The session ends with a table of your decisions and the
-total yield change.
+This program helps a product engineer decide, test by test, whether tighter test limits are worth the
+yield that they cost.
 
-## Running it
+A tester never measures exactly, so a part that's just out of spec can read as just inside it. A
+**guardband** prevents that, by moving each test limit inward from the spec by the amount that the
+tester may be off. If the spec allows up to 2.5 uA and the tester repeats to within 0.2 uA, the limit
+becomes 2.3 uA. The price is that good parts between 2.3 and 2.5 uA are now rejected, which lowers the
+**yield**, the share of parts that pass.
+
+The console ranks your tests by how many good parts their guardbands would reject, and walks you
+through them, costliest first. For each one you accept the proposed limits, type different ones, or set
+the test aside with a note. It refuses any limit that's wider than the guardband allows. The session
+ends with a table of your decisions and the total yield change.
+
+## Running a review
+
+You need your spec limits, a gauge study that gives each test's repeatability, and the measurements
+from one or more lots. The folder sample/ has made-up files of each kind. From the top of this project,
+build the program and start it:
 
     stet build -o tmp/guardband
     tmp/guardband sample/specs.csv sample/gauge.csv sample/lot_*.csv
 
-It lists the ten costliest tests, and starts at the first:
+In this session, the engineer tries a limit that's too wide, accepts the proposed one instead, and
+finishes. To follow along, type what comes after each `>`, and the `y`.
+
+    Loaded 6 tests and 50 parts. Type help for the commands.
+
+    #  Test        Parts lost  At spec  At proposed  Decision
+    1  IDD_SLEEP            4   98.00%       90.00%  undecided
+    2  PSRR_1KHZ            2   98.00%       94.00%  undecided
+    3  VREF                 0  100.00%      100.00%  undecided
+    4  IDD_ACTIVE           0  100.00%      100.00%  undecided
+    5  VOUT_3V3             0  100.00%      100.00%  undecided
+    6  OSC_FREQ             0  100.00%      100.00%  undecided
 
     IDD_SLEEP: rank 1 of 6, guardband 0.2 uA
                 Lower  Upper  Passing   Yield     Change
@@ -22,6 +46,19 @@ It lists the ten costliest tests, and starts at the first:
     Accept IDD_SLEEP up to 2.3 uA, for a yield of 90.00% (-8.00 pts)? [y/N] y
     Accepted IDD_SLEEP up to 2.3 uA.
 
+    PSRR_1KHZ: rank 2 of 6, guardband 0.8 dB
+                Lower  Upper  Passing   Yield     Change
+      Spec         60   none    49/50  98.00%
+      Proposed   60.8   none    47/50  94.00%  -4.00 pts
+    PSRR_1KHZ> done
+
+    Test       Decision  Lower  Upper  Unit  At spec     Now     Change  Note
+    IDD_SLEEP  accepted   none    2.3  uA     98.00%  90.00%  -8.00 pts
+    Undecided, and left at spec limits: 5 tests
+    Total yield at spec: 96.00% (48/50)
+    Total yield now:     88.00% (44/50)
+    Total yield change:  -8.00 pts
+
 | Command | What it does |
 |-|-|
 | `accept [TEST]` | Accepts the proposed limits |
@@ -32,22 +69,36 @@ It lists the ten costliest tests, and starts at the first:
 | `list [COUNT]`, `summary`, `help` | Prints the ranking, the decisions so far, or the commands |
 | `done`, or Ctrl-D | Ends the session, and prints the summary |
 
-`aside` takes no TEST, and replaces any accepted limits without asking. So it's refused, and nothing
-changes, if the note starts with another test's name: `show` that test first, or reword the note. The
-name that counts is the longest whole one that the note starts with, in any case, followed by a space
-or the note's end. A run of spaces counts as one. If there's no such name, or the current test's name
-matches at that length, the current test is set aside.
+You're asked to confirm any limits, and only `y` or `yes` does so. The side that `lower` or `upper`
+leaves out stays as it was accepted, or else as proposed. A test that you set aside or never decide
+keeps its spec limits.
 
 A TEST is a whole name, or a fragment whose letters just one name has, in the order typed. Spaces in a
-fragment are ignored, so `idd slp` finds IDD_SLEEP, and `slp idd` doesn't.
+fragment are ignored, so `idd slp` finds IDD_SLEEP, and `slp idd` doesn't. Tab completes commands and
+test names, so `slp` and Tab gives `show IDD_SLEEP`. Up and Ctrl-R recall this session's commands, and
+Ctrl-C drops the line or the question.
 
-Tab completes commands and test names, so `slp` and Tab gives `show IDD_SLEEP`. Up and Ctrl-R recall
-this session's commands, and Ctrl-C drops the line or the question.
-
-To keep the final table, add `> decisions.txt`, and the rest stays on the screen.
-Commands can also be piped in, with a line for each confirmation, and the output is then a transcript:
+To keep the final table, add `> decisions.txt`, and the rest stays on the screen. You can also pipe
+commands in, with a line for each confirmation, and the output is then a transcript:
 
     printf 'accept VREF\ny\n' | tmp/guardband sample/specs.csv sample/gauge.csv sample/lot_*.csv
+
+### What may surprise you
+
+- **`aside` takes no TEST,** and replaces the current test's accepted limits without asking. As a
+  safeguard, it's refused if the note starts with another test's whole name: `show` that test first, or
+  reword the note. But `aside VREF: noisy` gets past that, because of the colon.
+- **`reopen 3` doesn't mean the third test in the list.** The 3 is a fragment, so in sample/ it takes
+  back the decision on VOUT_3V3, without asking.
+- **Piped commands go on after a mistake,** and the program still exits with 0. After a misspelled
+  `show`, the next `aside` sets aside whichever test was current.
+- **Lines that you paste together become one command,** in a terminal that marks pastes. Pipe them in
+  instead.
+- **With `2>&1 | tee log`, Ctrl-C loses the review.** There's no line editing then, so Ctrl-C ends `tee`,
+  and the program ends at its next reply, with no final table. A plain `| tee log` is safe.
+- **The total can hide an unmeasured test.** A part that a test didn't measure doesn't pass that test.
+  But in the total, a part passes if it has any measurement and none is outside its limits. So a test
+  with an empty column has a yield of 0%, while the total can be 100%, and only its card says why.
 
 ## Rounding the proposals
 
@@ -57,12 +108,14 @@ If your tester takes only a few significant digits, give their number, from 1 to
 
 Each proposed limit is then the nearest number of that many digits **that the guardband allows**. So a
 lower limit goes up and an upper one goes down: lower limits of 1.18883217 and 1.1849 both become 1.19,
-since 1.18 would be too wide. If the guardband has room, but not for any such number, the test's
-proposal isn't rounded, and its card says so.
+since 1.18 would be too wide. Very few digits can cost nearly every part, as the test's card will show.
+If the guardband has room, but not for any such number, the proposal isn't rounded, and the card says so.
 
 The rounded limits are used on the card, in the ranking, by `accept`, and for the side that `lower` or
-`upper` leaves as proposed. Nothing else is rounded, so you can still type a limit right on the exact
-bound, and saved limits keep all their digits. The option isn't remembered between runs.
+`upper` leaves as proposed. So `lower 1.2111` is refused as crossed if the proposed upper limit was
+rounded to 1.21, though `limits 1.2111 1.2111` is allowed. Nothing else is rounded, so you can still
+type a limit right on the exact bound, and refusals and saved limits keep all their digits. The option
+isn't remembered between runs.
 
 ## Saving and resuming
 
@@ -70,7 +123,7 @@ Nothing is saved unless you name a file for the decisions:
 
     tmp/guardband --decisions decisions.csv sample/specs.csv sample/gauge.csv sample/lot_*.csv
 
-It's UTF-8 CSV with a row for every test, in the specs' order, and the limits that are in force:
+The file is UTF-8 CSV, with a row for every test, in the specs' order, and the limits that are in force:
 
     test,decision,lower,upper,unit,note
     VREF,accepted,1.1888,1.2112,V,
@@ -84,9 +137,13 @@ up. Two consoles on one machine take turns, but an editor's save in the very ins
 replaced can be lost.
 
 Run the same command to resume, at the highest ranked undecided test. A missing or empty file starts
-afresh. The rows may be in any order, and a test that's left out is undecided. Limits and units are
-read only from accepted rows, and notes only from rows set aside. Saved limits count as confirmed, and
-stay as they are if the guardband has shrunk. Yields and the ranking come from today's inputs.
+afresh. Saved limits count as confirmed, and stay as they are if the guardband has shrunk. Yields and
+the ranking come from today's inputs.
+
+You may edit the file between runs. Its rows may be in any order, and a test that's left out is
+undecided. Limits and units are read only from accepted rows, and notes only from rows set aside.
+**Anything else that you add by hand is erased as soon as the console starts,** such as a note on an
+accepted row, or a limit on an undecided one.
 
 If neither the specs nor the gauge study gives a test a unit, its accepted row keeps the unit that it
 was saved with, unseen, until you accept, set aside or reopen that test. A row that was saved with no
@@ -104,14 +161,17 @@ isn't a number, or a row set aside with no note.
 
 ## The input files
 
-All are UTF-8 CSV with a heading row, and other columns are ignored. Rows whose cells are all blank are
-skipped, even above the headings, here and in the decisions file. sample/ has made-up files.
+The input files are UTF-8 CSV with a heading row, and other columns are ignored. Rows whose cells are all blank are
+skipped, even above the headings, here and in the decisions file.
 
 | File | Columns |
 |-|-|
 | Specs | `test`, `min`, `max`, and optionally `unit`. Leave `min` or `max` empty for a one-sided spec |
-| Gauge study | `test`, `repeatability`, and optionally `unit`. **The repeatability is the guardband**, in the test's unit |
+| Gauge study | `test`, `repeatability`, and optionally `unit` |
 | Each lot | One for each test, with a row for each part. An empty cell means that it wasn't measured |
+
+**The guardband is the repeatability itself,** in the test's unit, and not a multiple of it. If your
+floor guards by three sigma, put three sigma in the gauge study.
 
 In the specs and the gauge study, the unit column is the one headed `unit`, or `units` if the file has
 no `unit`, in any case. **No other heading counts**, so units under `uom` or `unit(s)` go unchecked.
@@ -125,9 +185,9 @@ one on the screen, in the decisions file and for resuming.
 or Mean, before you load them. Nothing warns you if you don't.
 
 Numbers are exact decimals, such as `3.3` or `2.5e-6`. A limit can have 15 digits before the point
-and 21 after, and is never rounded as it's read. A repeatability with more places is rounded up to 21, and can then
-have 15 digits before the point. A measurement can have any number of digits. Twenty million
-measurements load in about 3 seconds and 460 MB.
+and 21 after, and is never rounded as it's read. A repeatability with more places is rounded up to 21,
+and can then have 15 digits before the point. A measurement can have any number of digits. Twenty
+million measurements load in about 3 seconds and 460 MB.
 
 ## What's proved
 
