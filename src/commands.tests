@@ -1,4 +1,4 @@
-import ./samples { figure }
+import ./helpers/samples { figure }
 
 fn mistake(line: Str) -> Text {
   _ = parse(line) catch e { return e.message }

@@ -1,7 +1,8 @@
 // Questions that are dropped with Ctrl-C, on terminals with and without line editing.
 import server/scenarios { HostProcess, read_file, run_command, start_command }
-import ./saving { command, with_tool }
-import ./screens { ctrl_c, press }
+import ./helpers/screens { ctrl_c, press }
+import ./helpers/studies { with_four_tests }
+import ./helpers/tool { with_decisions }
 
 table Request | typed: Str {
   accept      | "accept"
@@ -29,10 +30,10 @@ test "dropping a question is the same as saying no, whatever is typed next" (tur
     with scenarios {
   can_edit = each(false, true)
   has_piped_output = each(false, true)
-  with_tool(() => {
+  with_four_tests(() => {
     environment = if can_edit { "" } else { "TERM=dumb " }
     app = start_command(
-      environment + command,
+      environment + with_decisions,
       has_piped_output: has_piped_output,
       has_terminal: true,
     )
@@ -55,7 +56,8 @@ test "dropping a question is the same as saying no, whatever is typed next" (tur
     app.type_text("done\r")
     expect app.wait_for_exit(1s) == 0
 
-    expected = run_command(command.replace("decisions.csv", "piped.csv"), input: piped).stdout
+    expected =
+      run_command(with_decisions.replace("decisions.csv", "piped.csv"), input: piped).stdout
     expect read_file("decisions.csv") == read_file("piped.csv")
     for reply in ["Not accepted.", "There's no command \"y\"."] {
       expect app.terminal_output().count(reply) == expected.count(reply)

@@ -1,5 +1,5 @@
 import decimal
-import ./samples { between, spec_of, study_of }
+import ./helpers/samples { between, spec_of, study_of }
 
 fn gauge() -> Map<Text, GaugeRow> {
   read_guardbands("test,repeatability\nA,0.5\nB,0\nUNUSED,1\n")

@@ -1,4 +1,4 @@
-import ./samples { between, figure, spec_of }
+import ./helpers/samples { between, figure, spec_of }
 
 fn vout() -> Spec { spec_of("VOUT", "0.1", "0.9", "0.2") }
 

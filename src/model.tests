@@ -1,7 +1,7 @@
 // Compares all that a session prints with a plain model of SPEC.md and NOTES.md, which works in
 // whole tenths and shares no code with the program. Only the spacing of columns is ignored.
 import server/scenarios { read_file, run_command, write_file }
-import ./main
+import ./helpers/tool { with_tool }
 
 const test_count = 4
 const all_tests: List<Int> = [0, 1, 2, 3]
@@ -499,7 +499,7 @@ fn expect_session(
 ) {
   var model = Model(tests, lots, origin, digits)
   model.review(actions)
-  scenarios.run(main.main, autostart: false, () => expect_run(model, lots, "", 0))
+  with_tool(() => expect_run(model, lots, "", 0))
 }
 
 test "a session matches the model" (
@@ -644,7 +644,7 @@ test "a review that's saved and resumed matches the model" (
   has_started = second.resume(first, overnight, answer)
   if has_started { second.review(second_day) }
 
-  scenarios.run(main.main, autostart: false, () => {
+  with_tool(() => {
     expect_run(first, [lot], "--decisions saved ", 0)
     expect read_file("saved") == first.decisions_file(no_change)
 

@@ -1,5 +1,5 @@
 import ./limits { Refusal }
-import ./samples { between, figure, three_tests }
+import ./helpers/samples { between, figure, three_tests }
 
 const vref = 0
 const idd = 1

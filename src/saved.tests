@@ -1,6 +1,6 @@
 import ./commands
 import ./inputs
-import ./samples { between, spec_of }
+import ./helpers/samples { between, spec_of }
 import ./value { Digits }
 import ./views
 

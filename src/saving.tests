@@ -1,89 +1,25 @@
 // These tests run the real main with --decisions, on a simulated machine.
 import tasks
 import server/scenarios {
-  CommandResult, HostProcess, becomes_true, main_host, power_loss, read_file, read_file_bytes,
-  remove_file, run_command, set_disk_fault, start_command, write_file,
+  CommandResult, becomes_true, main_host, power_loss, read_file, read_file_bytes, remove_file,
+  run_command, set_disk_fault, start_command, write_file,
 }
-import ./main
-import ./screens { ctrl_c, ctrl_d, press }
-
-pub const command = "--decisions decisions.csv specs.csv gauge.csv lot.csv"
-const headings = "test,decision,lower,upper,unit,note\n"
-
-const lot = """
-  part,VREF,IDD,GAIN,ILEAK
-  1,1.2,2,60,40
-  2,1.183,2.1,61,42
-  3,1.217,2.35,62,50
-  4,1.2,2.4,60,97
-  5,1.188,2.45,58.5,45
-  6,1.205,2.25,63,44
-  7,1.2,1.9,60,41
-  8,1.199,2.6,61,43
-  9,1.201,2,59,47
-  10,1.21,2.2,64,46
-  """
-
-const undecided = """
-  test,decision,lower,upper,unit,note
-  VREF,undecided,1.18,1.22,V,
-  IDD,undecided,,2.5,uA,
-  GAIN,undecided,58,,dB,
-  ILEAK,undecided,,100,nA,
-
-  """
-
-// The file in which only IDD is decided, and has this row.
-fn with_idd(row: Str) -> Text { undecided.replace("IDD,undecided,,2.5,uA,", "IDD,{row}") }
-
-pub fn with_tool(scene: fn()) {
-  scenarios.run(
-    main.main,
-    autostart: false,
-    files: [
-      (
-        "specs.csv",
-        "test,min,max,unit\nVREF,1.18,1.22,V\nIDD,,2.5,uA\nGAIN,58,,dB\nILEAK,,100,nA\n",
-      ),
-      ("gauge.csv", "test,repeatability\nVREF,0.005\nIDD,0.2\nGAIN,1\nILEAK,5\n"),
-      ("lot.csv", lot),
-    ],
-    scene,
-  )
-}
-
-fn refused(message: Str) -> CommandResult {
-  CommandResult { exit_code: 2, stderr: "guardband: {message}\n" }
-}
-
-// Starts a review whose input stays open, and waits for its opening.
-fn start_review() -> HostProcess {
-  app = start_command(command)
-  expect becomes_true(1s, () => app.stdout().contains("Proposed"))
-  app
-}
-
-// Sends the lines, and waits until what's printed for them has the text.
-fn send(app: HostProcess, lines: Str, expected: Str) {
-  start = app.stdout().size
-  app.type_text(lines)
-  _ = becomes_true(1s, () => app.stdout()[start..].contains(expected))
-  expect app.stdout()[start..].contains(expected)
-}
+import ./helpers/screens { ctrl_c, ctrl_d, press }
+import ./helpers/studies { heading_row, outdated, ten_parts, undecided, with_four_tests, with_idd }
+import ./helpers/tool { refused, send, start_review, study_files, with_decisions, with_study }
 
 test "a missing or empty file starts afresh, and prints what a review without one does"
     with scenarios {
-  with_tool(() => {
+  with_four_tests(() => {
     if each(false, true) { write_file("decisions.csv", "") }
     input = "accept\nn\nupper 9\nnext\n"
-    expect run_command(command, input: input)
-      == run_command("specs.csv gauge.csv lot.csv", input: input)
+    expect run_command(with_decisions, input: input) == run_command(study_files, input: input)
     expect read_file("decisions.csv") == undecided
   })
 }
 
 test "each decision is in the file by the time of its reply" with scenarios {
-  with_tool(() => {
+  with_four_tests(() => {
     app = start_review()
     expect read_file("decisions.csv") == undecided
     send(app, "accept\ny\n", "Accepted IDD")
@@ -96,10 +32,10 @@ test "each decision is in the file by the time of its reply" with scenarios {
 }
 
 test "saved limits stay as they were when the guardband has shrunk" with scenarios {
-  with_tool(() => {
-    _ = run_command(command, input: "accept\ny\n")
+  with_four_tests(() => {
+    _ = run_command(with_decisions, input: "accept\ny\n")
     write_file("gauge.csv", "test,repeatability\nVREF,0\nIDD,0.1\nGAIN,0\nILEAK,0\n")
-    output = run_command(command).stdout
+    output = run_command(with_decisions).stdout
     expect output.contains("\nResumed 1 decision.\n")
       and output.contains("\nIDD   accepted   none    2.3 ")
     expect read_file("decisions.csv") == with_idd("accepted,,2.3,uA,")
@@ -107,43 +43,43 @@ test "saved limits stay as they were when the guardband has shrunk" with scenari
 }
 
 test "a bad file is named, and left untouched" with scenarios {
-  with_tool(() => {
+  with_four_tests(() => {
     (contents, problem) = each(
-      (lot, ", line 1: a decisions file has the headings {headings.trim()}"),
-      ("{headings}OLD,accepted,1,2,,\nOLD,undecided,,,,\n", ", line 3: OLD is listed twice"),
+      (ten_parts, ", line 1: a decisions file has the headings {heading_row.trim()}"),
+      ("{heading_row}OLD,accepted,1,2,,\nOLD,undecided,,,,\n", ", line 3: OLD is listed twice"),
     )
     write_file("decisions.csv", contents)
-    expect run_command(command, input: "y\naccept\ny\n") == refused("decisions.csv{problem}")
+    expect run_command(with_decisions, input: "y\naccept\ny\n") == refused("decisions.csv{problem}")
     expect read_file("decisions.csv") == contents
   })
 }
 
 test "a file that isn't UTF-8 is left untouched" with scenarios {
-  with_tool(() => {
-    latin_1 = concat([headings, "IDD,set aside,,,,5 ", [0xb5], "A\n"])
+  with_four_tests(() => {
+    latin_1 = concat([heading_row, "IDD,set aside,,,,5 ", [0xb5], "A\n"])
     write_file("decisions.csv", latin_1)
-    expect run_command(command) == refused("decisions.csv: it isn't UTF-8 text")
+    expect run_command(with_decisions) == refused("decisions.csv: it isn't UTF-8 text")
     expect read_file_bytes("decisions.csv") == latin_1
   })
 }
 
 test "a file that can't be written stops the program before the review" with scenarios {
-  with_tool(() => {
+  with_four_tests(() => {
     expect run_command(
-      command.replace("decisions.csv", "no_folder/decisions.csv"),
+      with_decisions.replace("decisions.csv", "no_folder/decisions.csv"),
       input: "accept\ny\n",
     ) == refused("no_folder/decisions.csv: no such file or folder")
 
     write_file("decisions.csv", undecided)
     set_disk_fault(:full)
-    result = run_command(command)
+    result = run_command(with_decisions)
     expect result.exit_code == 2 and result.stdout == ""
     expect read_file("decisions.csv") == undecided
   })
 }
 
 test "a save that fails leaves me at the same test with the same decisions" with scenarios {
-  with_tool(() => {
+  with_four_tests(() => {
     app = start_review()
     send(app, "accept\ny\n", "VREF: rank 2")
     set_disk_fault(:full)
@@ -171,15 +107,15 @@ test "a save that fails leaves me at the same test with the same decisions" with
 
 test "a limit keeps its saved unit if the decision that would replace it can't be saved"
     with scenarios {
-  with_tool(() => {
-    write_file("specs.csv", "test,min,max\nIDD,,2.5\nGAIN,58,\n")
-    write_file("decisions.csv", "{headings}IDD,accepted,,2.3,uA,\n")
+  specs = "test,min,max\nIDD,,2.5\nGAIN,58,\n"
+  with_study(specs, "test,repeatability\nIDD,0.2\nGAIN,1\n", ten_parts, () => {
+    write_file("decisions.csv", "{heading_row}IDD,accepted,,2.3,uA,\n")
     app = start_review()
     set_disk_fault(:full)
     send(app, "show IDD\n" + each("accept\ny\n", "aside later\n", "reopen\n"), "Not saved")
     set_disk_fault(:ok)
     send(app, "accept GAIN\ny\n", "Accepted GAIN")
-    expect read_file("decisions.csv") == "{headings}IDD,accepted,,2.3,uA,\nGAIN,accepted,59,,,\n"
+    expect read_file("decisions.csv") == "{heading_row}IDD,accepted,,2.3,uA,\nGAIN,accepted,59,,,\n"
   })
 }
 
@@ -187,7 +123,7 @@ const changed_reply =
   "\nNot saved, so nothing changed: decisions.csv: it has changed since it was read\n"
 
 test "a file that something else has changed is left alone" with scenarios {
-  with_tool(() => {
+  with_four_tests(() => {
     app = start_review()
     theirs: Text? = each(some(with_idd("set aside,,2.5,uA,by hand")), some(""), none)
     if theirs is some(text) {
@@ -207,34 +143,31 @@ test "a file that something else has changed is left alone" with scenarios {
 
 const too_wide = "No longer holds: the upper limit of IDD must be at most 2.3 uA, its spec maximum minus the guardband.\n"
 
-// Only GAIN's decision still holds.
-const outdated = "{headings}IDD,accepted,,2.4,uA,\nGAIN,set aside,,,,later\n"
-
 test "only a yes drops the decisions that no longer hold" with scenarios {
-  with_tool(() => {
+  with_four_tests(() => {
     write_file("decisions.csv", outdated)
     for answer in ["n", "", "yeah", "accept"] {
-      expect run_command(command, input: "{answer}\ny\n") == CommandResult {
+      expect run_command(with_decisions, input: "{answer}\ny\n") == CommandResult {
         exit_code: 2,
         stdout: "{too_wide}Drop 1 saved decision? [y/N] {answer}\n",
         stderr: "guardband: no decision was dropped, and the decisions file is as it was\n",
       }
     }
 
-    unanswered = run_command(command)
+    unanswered = run_command(with_decisions)
     expect unanswered.exit_code == 2 and unanswered.stdout == too_wide
     expect read_file("decisions.csv") == outdated
 
-    expect run_command(command, input: " YES\n").exit_code == 0
+    expect run_command(with_decisions, input: " YES\n").exit_code == 0
     expect read_file("decisions.csv")
       == undecided.replace("GAIN,undecided,58,,dB,", "GAIN,set aside,58,,dB,later")
   })
 }
 
 test "a file that's changed while I'm being asked is left alone" with scenarios {
-  with_tool(() => {
+  with_four_tests(() => {
     write_file("decisions.csv", outdated)
-    app = start_command(command)
+    app = start_command(with_decisions)
     expect becomes_true(1s, () => app.stdout() == too_wide)
     write_file("decisions.csv", with_idd("accepted,,2.2,uA,"))
     app.type_text("y\n")
@@ -244,10 +177,10 @@ test "a file that's changed while I'm being asked is left alone" with scenarios 
 }
 
 test "at any terminal, I'm asked about dropping, and a yes starts the review" with scenarios {
-  with_tool(() => {
+  with_four_tests(() => {
     write_file("decisions.csv", outdated)
     app = start_command(
-      each("", "TERM=dumb ") + command,
+      each("", "TERM=dumb ") + with_decisions,
       has_piped_output: each(false, true),
       has_terminal: true,
     )
@@ -258,9 +191,9 @@ test "at any terminal, I'm asked about dropping, and a yes starts the review" wi
 }
 
 test "at a terminal, Enter, no, Ctrl-C and Ctrl-D all keep the file" with scenarios {
-  with_tool(() => {
+  with_four_tests(() => {
     write_file("decisions.csv", outdated)
-    app = start_command(command, has_piped_output: true, has_terminal: true)
+    app = start_command(with_decisions, has_piped_output: true, has_terminal: true)
     press(app, "", "[y/N]")
     app.type_text(each("\r", "n\r", ctrl_c, ctrl_d))
     expect app.wait_for_exit(1s) == 2 and app.stdout() == ""
@@ -269,9 +202,9 @@ test "at a terminal, Enter, no, Ctrl-C and Ctrl-D all keep the file" with scenar
 }
 
 test "without line editing, Ctrl-C keeps the file, even if a yes follows it" with scenarios {
-  with_tool(() => {
+  with_four_tests(() => {
     write_file("decisions.csv", outdated)
-    app = start_command("TERM=dumb {command}", has_piped_output: true, has_terminal: true)
+    app = start_command("TERM=dumb {with_decisions}", has_piped_output: true, has_terminal: true)
     press(app, "", "[y/N]")
     app.signal(:int)
     app.type_text(each("", "y\r"))
@@ -304,7 +237,7 @@ fn reopen_while(spoil: fn()) -> Text {
 }
 
 test "whichever step of a save fails, the file ends up as it was" with scenarios {
-  with_tool(() => {
+  with_four_tests(() => {
     steps = each(0..=12)
     reply = reopen_while(() => main_host().edit_disk(disk => { disk.failing_changes = [steps] }))
     expect not reply.ends_with(doubt)
@@ -314,7 +247,7 @@ test "whichever step of a save fails, the file ends up as it was" with scenarios
 }
 
 test "if a failed save can't be undone either, the reply says so" with scenarios {
-  with_tool(() => {
+  with_four_tests(() => {
     steps: List<Int> = [each(0..=6), each(0..=6)]
     reply = reopen_while(() => main_host().edit_disk(disk => { disk.failing_changes = steps }))
 
@@ -325,9 +258,9 @@ test "if a failed save can't be undone either, the reply says so" with scenarios
 }
 
 test "a failed save doesn't undo the same decision that another run has saved" with scenarios {
-  with_tool(() => {
+  with_four_tests(() => {
     app = start_review()
-    expect run_command(command, input: "accept\ny\n").exit_code == 0
+    expect run_command(with_decisions, input: "accept\ny\n").exit_code == 0
     main_host().edit_disk(disk => { disk.failing_changes = [0] })
     send(app, "accept\ny\n", changed_reply)
     expect read_file("decisions.csv") == with_idd("accepted,,2.3,uA,")
@@ -346,17 +279,17 @@ const earlier_row = "ILEAK,accepted,,90,nA,"
 
 fn file_after(made: [Step]) -> Text {
   rows = Step.all.map(step => if made.has(step) { step.after } else { step.before })
-  "{headings}{rows.join("\n")}\n{earlier_row}\n"
+  "{heading_row}{rows.join("\n")}\n{earlier_row}\n"
 }
 
 fn steps_told(output: Str) -> List<Step> { Step.all.filter(step => output.contains(step.told)) }
 
 test "however the program stops, the file is whole and has every decision that I was told of"
     with scenarios {
-  with_tool(() => {
+  with_four_tests(() => {
     write_file("decisions.csv", file_after([]))
     input = Step.all.map(step => step.typed).join("")
-    output = simulate(() => run_command(command, input: input)).stdout
+    output = simulate(() => run_command(with_decisions, input: input)).stdout
     power_loss()
 
     left = read_file("decisions.csv") else panic("the file is lost")
@@ -365,17 +298,17 @@ test "however the program stops, the file is whole and has every decision that I
     expect steps_told(output).all(step => made.has(step))
 
     // Resuming saves what came back.
-    expect run_command(command).exit_code == 0
+    expect run_command(with_decisions).exit_code == 0
     expect read_file("decisions.csv") == left
   })
 }
 
 test "of several reviews at once, none loses a decision that another was told of" with scenarios {
-  with_tool(() => {
+  with_four_tests(() => {
     write_file("decisions.csv", file_after([]))
     outputs = simulate(
       only: [],
-      () => tasks.map(Step.all, step => run_command(command, input: step.typed).stdout),
+      () => tasks.map(Step.all, step => run_command(with_decisions, input: step.typed).stdout),
     )
     told = steps_told(outputs.join(""))
     expect not told.is_empty()

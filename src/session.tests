@@ -1,5 +1,5 @@
 import ./inputs
-import ./samples { between, spec_of, study_of, three_tests }
+import ./helpers/samples { between, spec_of, study_of, three_tests }
 
 fn start() -> Session { Session(Review(three_tests())) }
 

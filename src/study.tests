@@ -1,4 +1,4 @@
-import ./samples { between, spec_of, study_of, three_tests }
+import ./helpers/samples { between, spec_of, study_of, three_tests }
 
 test "a yield counts the parts within the limits, out of all parts" {
   expect three_tests().yield_at(2, between("1", "9")) == Yield { passing: 3, parts: 5 }

@@ -1,17 +1,12 @@
 // Whole transcripts of reviews that are saved and resumed, as the owner gave them.
 import server/scenarios { read_file, run_command, write_file }
-import ./saving { command, with_tool }
+import ./helpers/studies { with_four_tests }
+import ./helpers/tool { expect_transcript, study_files, with_decisions, with_study }
 
 const regauged = "--decisions decisions.csv specs.csv regauged.csv lot.csv"
 
-pub fn expect_transcript(arguments: Str, input: Str, exit_code: Int, output: Str) {
-  result = run_command(arguments, input: input)
-  expect result.stdout == output
-  expect result.exit_code == exit_code
-}
-
 test "a review goes on over several runs, and a new gauge study" with scenarios {
-  with_tool(() => {
+  with_four_tests(() => {
     write_file("regauged.csv", "test,repeatability\nVREF,0.01\nIDD,0.3\nGAIN,1\nILEAK,5\n")
     first_day()
     second_day()
@@ -23,7 +18,7 @@ test "a review goes on over several runs, and a new gauge study" with scenarios 
 
 fn first_day() {
   expect_transcript(
-    command,
+    with_decisions,
     "accept\ny\nlimits 1.19 1.21\ny\nshow ILEAK\naside socket \"B\" leaks, redo\naccept GAIN\nn\ndone\n",
     0,
     """
@@ -87,7 +82,7 @@ fn first_day() {
 }
 
 fn second_day() {
-  expect_transcript(command, "summary\nreopen ILEAK\n", 0, """
+  expect_transcript(with_decisions, "summary\nreopen ILEAK\n", 0, """
     Loaded 4 tests and 10 parts. Type help for the commands.
     Resumed 3 decisions.
 
@@ -187,7 +182,7 @@ fn agree_to_new_gauge_study() {
 }
 
 fn go_back_to_old_gauge_study() {
-  expect_transcript(command, "done\n", 0, """
+  expect_transcript(with_decisions, "done\n", 0, """
     Loaded 4 tests and 10 parts. Type help for the commands.
     Resumed 4 decisions.
 
@@ -217,7 +212,7 @@ fn go_back_to_old_gauge_study() {
 }
 
 test "a file that was edited by hand is resumed" with scenarios {
-  with_tool(() => {
+  with_four_tests(() => {
     write_file(
       "decisions.csv",
       """
@@ -231,7 +226,7 @@ test "a file that was edited by hand is resumed" with scenarios {
 
         """,
     )
-    expect_transcript(command, "y\n", 0, """
+    expect_transcript(with_decisions, "y\n", 0, """
       No longer holds: ILEAK was accepted in uA, but its spec is in nA.
       No longer holds: OLD isn't in the specs.
       No longer holds: the lower limit of VREF would be above its upper limit.
@@ -263,7 +258,7 @@ test "a file that was edited by hand is resumed" with scenarios {
 }
 
 test "a lot that's given as the decisions file is safe" with scenarios {
-  with_tool(() => {
+  with_four_tests(() => {
     lot = "part,VREF,IDD,GAIN,ILEAK\n1,1.2,2,60,40\n"
     write_file("lot_b.csv", lot)
     result =
@@ -274,101 +269,96 @@ test "a lot that's given as the decisions file is safe" with scenarios {
 }
 
 test "a TEST with spaces only finds a name that has its words in that order" with scenarios {
-  with_tool(() => {
-    write_file(
-      "specs.csv",
-      "test,min,max,unit\nXTALK CH1 to CH2,,-60,dB\nXTALK CH2 to CH1,,-60,dB\nPSRR VDD VOUT,60,,dB\nIDD_SLEEP,,2.5,uA\n",
-    )
-    write_file(
-      "gauge.csv",
-      "test,repeatability\nXTALK CH1 to CH2,1\nXTALK CH2 to CH1,1\nPSRR VDD VOUT,1\nIDD_SLEEP,0.2\n",
-    )
-    write_file(
-      "lot.csv",
-      "XTALK CH1 to CH2,XTALK CH2 to CH1,PSRR VDD VOUT,IDD_SLEEP\n-70,-70,65,2\n-70,-70,60.5,2\n",
-    )
-    expect_transcript(
-      "specs.csv gauge.csv lot.csv",
-      "lower 62\ny\nreopen PSRR VOUT VDD\nshow CH2 to CH1\nshow idd slp\naccept slp idd\n",
-      0,
-      """
-        Loaded 4 tests and 2 parts. Type help for the commands.
+  with_study(
+    "test,min,max,unit\nXTALK CH1 to CH2,,-60,dB\nXTALK CH2 to CH1,,-60,dB\nPSRR VDD VOUT,60,,dB\nIDD_SLEEP,,2.5,uA\n",
+    "test,repeatability\nXTALK CH1 to CH2,1\nXTALK CH2 to CH1,1\nPSRR VDD VOUT,1\nIDD_SLEEP,0.2\n",
+    "XTALK CH1 to CH2,XTALK CH2 to CH1,PSRR VDD VOUT,IDD_SLEEP\n-70,-70,65,2\n-70,-70,60.5,2\n",
+    () => {
+      expect_transcript(
+        study_files,
+        "lower 62\ny\nreopen PSRR VOUT VDD\nshow CH2 to CH1\nshow idd slp\naccept slp idd\n",
+        0,
+        """
+          Loaded 4 tests and 2 parts. Type help for the commands.
 
-        #  Test              Parts lost  At spec  At proposed  Decision
-        1  PSRR VDD VOUT              1  100.00%       50.00%  undecided
-        2  XTALK CH1 to CH2           0  100.00%      100.00%  undecided
-        3  XTALK CH2 to CH1           0  100.00%      100.00%  undecided
-        4  IDD_SLEEP                  0  100.00%      100.00%  undecided
+          #  Test              Parts lost  At spec  At proposed  Decision
+          1  PSRR VDD VOUT              1  100.00%       50.00%  undecided
+          2  XTALK CH1 to CH2           0  100.00%      100.00%  undecided
+          3  XTALK CH2 to CH1           0  100.00%      100.00%  undecided
+          4  IDD_SLEEP                  0  100.00%      100.00%  undecided
 
-        PSRR VDD VOUT: rank 1 of 4, guardband 1 dB
-                    Lower  Upper  Passing    Yield      Change
-          Spec         60   none      2/2  100.00%
-          Proposed     61   none      1/2   50.00%  -50.00 pts
-        PSRR VDD VOUT> lower 62
-        Accept PSRR VDD VOUT from 62 dB up, for a yield of 50.00% (-50.00 pts)? [y/N] y
-        Accepted PSRR VDD VOUT from 62 dB up.
+          PSRR VDD VOUT: rank 1 of 4, guardband 1 dB
+                      Lower  Upper  Passing    Yield      Change
+            Spec         60   none      2/2  100.00%
+            Proposed     61   none      1/2   50.00%  -50.00 pts
+          PSRR VDD VOUT> lower 62
+          Accept PSRR VDD VOUT from 62 dB up, for a yield of 50.00% (-50.00 pts)? [y/N] y
+          Accepted PSRR VDD VOUT from 62 dB up.
 
-        XTALK CH1 to CH2: rank 2 of 4, guardband 1 dB
-                    Lower  Upper  Passing    Yield    Change
-          Spec       none    -60      2/2  100.00%
-          Proposed   none    -61      2/2  100.00%  0.00 pts
-        XTALK CH1 to CH2> reopen PSRR VOUT VDD
-        No test matches "PSRR VOUT VDD".
-        XTALK CH1 to CH2> show CH2 to CH1
+          XTALK CH1 to CH2: rank 2 of 4, guardband 1 dB
+                      Lower  Upper  Passing    Yield    Change
+            Spec       none    -60      2/2  100.00%
+            Proposed   none    -61      2/2  100.00%  0.00 pts
+          XTALK CH1 to CH2> reopen PSRR VOUT VDD
+          No test matches "PSRR VOUT VDD".
+          XTALK CH1 to CH2> show CH2 to CH1
 
-        XTALK CH2 to CH1: rank 3 of 4, guardband 1 dB
-                    Lower  Upper  Passing    Yield    Change
-          Spec       none    -60      2/2  100.00%
-          Proposed   none    -61      2/2  100.00%  0.00 pts
-        XTALK CH2 to CH1> show idd slp
+          XTALK CH2 to CH1: rank 3 of 4, guardband 1 dB
+                      Lower  Upper  Passing    Yield    Change
+            Spec       none    -60      2/2  100.00%
+            Proposed   none    -61      2/2  100.00%  0.00 pts
+          XTALK CH2 to CH1> show idd slp
 
-        IDD_SLEEP: rank 4 of 4, guardband 0.2 uA
-                    Lower  Upper  Passing    Yield    Change
-          Spec       none    2.5      2/2  100.00%
-          Proposed   none    2.3      2/2  100.00%  0.00 pts
-        IDD_SLEEP> accept slp idd
-        No test matches "slp idd".
+          IDD_SLEEP: rank 4 of 4, guardband 0.2 uA
+                      Lower  Upper  Passing    Yield    Change
+            Spec       none    2.5      2/2  100.00%
+            Proposed   none    2.3      2/2  100.00%  0.00 pts
+          IDD_SLEEP> accept slp idd
+          No test matches "slp idd".
 
-        Test           Decision  Lower  Upper  Unit  At spec     Now      Change  Note
-        PSRR VDD VOUT  accepted     62   none  dB    100.00%  50.00%  -50.00 pts
-        Undecided, and left at spec limits: 3 tests
+          Test           Decision  Lower  Upper  Unit  At spec     Now      Change  Note
+          PSRR VDD VOUT  accepted     62   none  dB    100.00%  50.00%  -50.00 pts
+          Undecided, and left at spec limits: 3 tests
+          Total yield at spec: 100.00% (2/2)
+          Total yield now:     50.00% (1/2)
+          Total yield change:  -50.00 pts
+
+          """,
+      )
+    },
+  )
+}
+
+test "all four kinds of file may have blank rows above their headings" with scenarios {
+  with_study(
+    ",,,\ntest,min,max,unit\nVREF,1.188,1.212,V\n",
+    "\u{feff},\r\n , \r\ntest,repeatability\r\nVREF,0.0008\r\n",
+    ",,,,,,\n\n,\npart,VREF\nA1,1.2\n,\nA2,1.2115\n",
+    () => {
+      write_file(
+        "decisions.csv",
+        ",,,,,\ntest,decision,lower,upper,unit,note\nVREF,accepted,1.19,1.21,V,\n",
+      )
+      expect_transcript(with_decisions, "", 0, """
+        Loaded 1 test and 2 parts. Type help for the commands.
+        Resumed 1 decision.
+
+        #  Test  Parts lost  At spec  At proposed  Decision
+        1  VREF           1  100.00%       50.00%  accepted
+
+        VREF: rank 1 of 1, guardband 0.0008 V
+                     Lower   Upper  Passing    Yield      Change
+          Spec       1.188   1.212      2/2  100.00%
+          Proposed  1.1888  1.2112      1/2   50.00%  -50.00 pts
+          Accepted    1.19    1.21      1/2   50.00%  -50.00 pts
+
+        Test  Decision  Lower  Upper  Unit  At spec     Now      Change  Note
+        VREF  accepted   1.19   1.21  V     100.00%  50.00%  -50.00 pts
         Total yield at spec: 100.00% (2/2)
         Total yield now:     50.00% (1/2)
         Total yield change:  -50.00 pts
 
-        """,
-    )
-  })
-}
-
-test "all four kinds of file may have blank rows above their headings" with scenarios {
-  with_tool(() => {
-    write_file("specs.csv", ",,,\ntest,min,max,unit\nVREF,1.188,1.212,V\n")
-    write_file("gauge.csv", "\u{feff},\r\n , \r\ntest,repeatability\r\nVREF,0.0008\r\n")
-    write_file("lot.csv", ",,,,,,\n\n,\npart,VREF\nA1,1.2\n,\nA2,1.2115\n")
-    write_file(
-      "decisions.csv",
-      ",,,,,\ntest,decision,lower,upper,unit,note\nVREF,accepted,1.19,1.21,V,\n",
-    )
-    expect_transcript("--decisions decisions.csv specs.csv gauge.csv lot.csv", "", 0, """
-      Loaded 1 test and 2 parts. Type help for the commands.
-      Resumed 1 decision.
-
-      #  Test  Parts lost  At spec  At proposed  Decision
-      1  VREF           1  100.00%       50.00%  accepted
-
-      VREF: rank 1 of 1, guardband 0.0008 V
-                   Lower   Upper  Passing    Yield      Change
-        Spec       1.188   1.212      2/2  100.00%
-        Proposed  1.1888  1.2112      1/2   50.00%  -50.00 pts
-        Accepted    1.19    1.21      1/2   50.00%  -50.00 pts
-
-      Test  Decision  Lower  Upper  Unit  At spec     Now      Change  Note
-      VREF  accepted   1.19   1.21  V     100.00%  50.00%  -50.00 pts
-      Total yield at spec: 100.00% (2/2)
-      Total yield now:     50.00% (1/2)
-      Total yield change:  -50.00 pts
-
-      """)
-  })
+        """)
+    },
+  )
 }

@@ -1,7 +1,6 @@
 // Reviews that are resumed while the units in their files come and go.
 import server/scenarios { read_file, run_command, write_file }
-import ./saving { command, with_tool }
-import ./transcripts { expect_transcript }
+import ./helpers/tool { expect_transcript, with_decisions, with_study, with_tool }
 
 test "a limit keeps its unit through a run whose files give none" with scenarios {
   with_tool(() => {
@@ -131,18 +130,15 @@ fn resume_in_nanoamps() {
 }
 
 test "a unit that only the gauge study gives is shown, saved and compared" with scenarios {
-  with_tool(() => {
-    write_file("specs.csv", "test,min,max\nILEAK,,10\n")
-    write_file("gauge.csv", "test,repeatability,unit\nILEAK,1,uA\n")
-    write_file("lot.csv", "ILEAK\n4\n9.5\n")
-    write_file("specs_na.csv", "test,min,max\nILEAK,,10000\n")
-    write_file("gauge_na.csv", "test,repeatability,unit\nILEAK,1000,nA\n")
-    write_file("lot_na.csv", "ILEAK\n4000\n9500\n")
-    expect_transcript(
-      "--decisions decisions.csv specs.csv gauge.csv lot.csv",
-      "upper 9.5\naccept\ny\n",
-      0,
-      """
+  with_study(
+    "test,min,max\nILEAK,,10\n",
+    "test,repeatability,unit\nILEAK,1,uA\n",
+    "ILEAK\n4\n9.5\n",
+    () => {
+      write_file("specs_na.csv", "test,min,max\nILEAK,,10000\n")
+      write_file("gauge_na.csv", "test,repeatability,unit\nILEAK,1000,nA\n")
+      write_file("lot_na.csv", "ILEAK\n4000\n9500\n")
+      expect_transcript(with_decisions, "upper 9.5\naccept\ny\n", 0, """
         Loaded 1 test and 2 parts. Type help for the commands.
 
         #  Test   Parts lost  At spec  At proposed  Decision
@@ -165,19 +161,19 @@ test "a unit that only the gauge study gives is shown, saved and compared" with 
         Total yield now:     50.00% (1/2)
         Total yield change:  -50.00 pts
 
-        """,
-    )
-    expect_transcript(
-      "--decisions decisions.csv specs_na.csv gauge_na.csv lot_na.csv",
-      "n\n",
-      2,
-      """
-        No longer holds: ILEAK was accepted in uA, but its spec is in nA.
-        Drop 1 saved decision? [y/N] n
+        """)
+      expect_transcript(
+        "--decisions decisions.csv specs_na.csv gauge_na.csv lot_na.csv",
+        "n\n",
+        2,
+        """
+          No longer holds: ILEAK was accepted in uA, but its spec is in nA.
+          Drop 1 saved decision? [y/N] n
 
-        """,
-    )
-  })
+          """,
+      )
+    },
+  )
 }
 
 type Unit = uA | nA
@@ -215,7 +211,12 @@ fn expect_run(run: Run, edit decided: Decided) {
       opening = "No longer holds: ILEAK was accepted in {unit}, but its spec is in {today}.\n"
       if not run.drops {
         before = read_file("decisions.csv")
-        expect_transcript(command, "n\n{input}", 2, "{opening}Drop 1 saved decision? [y/N] n\n")
+        expect_transcript(
+          with_decisions,
+          "n\n{input}",
+          2,
+          "{opening}Drop 1 saved decision? [y/N] n\n",
+        )
         expect read_file("decisions.csv") == before
         return
       }
@@ -234,7 +235,7 @@ fn expect_run(run: Run, edit decided: Decided) {
     }
   }
 
-  result = run_command(command, input: input)
+  result = run_command(with_decisions, input: input)
   expect result.exit_code == 0 and result.stdout.starts_with(opening)
   expect Unit.all.any(unit => result.stdout.contains(unit.name)) == (today != "")
 
@@ -249,7 +250,7 @@ fn expect_run(run: Run, edit decided: Decided) {
 
 test "a limit never resumes in another unit, whatever runs came between" (first: Run, later: Runs)
     with scenarios {
-  with_tool(() => {
+  with_tool([("lot.csv", "ILEAK\n4\n9.5\n")], () => {
     var decided = Decided.nothing
     expect_run(Run { ..first, steps: [:accept] }, edit decided)
     for run in later { expect_run(run, edit decided) }

@@ -1,5 +1,5 @@
 import decimal
-import ./samples { figure }
+import ./helpers/samples { figure }
 
 fn measured(text: Str) -> Value { read_measurement(text) else panic("not a number") }
 

@@ -1,6 +1,6 @@
 import csv
 import ./inputs
-import ./samples { study_of, three_tests }
+import ./helpers/samples { study_of, three_tests }
 
 test "the ranking shows the yields at both sets of limits" {
   expect ranking(Review(three_tests()), 2) == """

@@ -1,7 +1,7 @@
 // Values that the tests of several modules are built from.
-import ./limits { Guardband, Limits, Spec }
-import ./study { Part, Study }
-import ./value { Figure }
+import ../limits { Guardband, Limits, Spec }
+import ../study { Part, Study }
+import ../value { Figure }
 
 pub fn figure(text: Str) -> Figure { value.read_figure(text) else panic("not a figure") }
 
