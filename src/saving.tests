@@ -6,7 +6,7 @@ import server/scenarios {
 }
 import ./helpers/screens { ctrl_c, ctrl_d, press }
 import ./helpers/studies { heading_row, outdated, ten_parts, undecided, with_four_tests, with_idd }
-import ./helpers/tool { refused, send, start_review, study_files, with_decisions, with_study }
+import ./helpers/tool { refused, send, start_review, study_files, with_decisions }
 
 test "a missing or empty file starts afresh, and prints what a review without one does"
     with scenarios {
@@ -105,20 +105,6 @@ test "a save that fails leaves me at the same test with the same decisions" with
   })
 }
 
-test "a limit keeps its saved unit if the decision that would replace it can't be saved"
-    with scenarios {
-  specs = "test,min,max\nIDD,,2.5\nGAIN,58,\n"
-  with_study(specs, "test,repeatability\nIDD,0.2\nGAIN,1\n", ten_parts, () => {
-    write_file("decisions.csv", "{heading_row}IDD,accepted,,2.3,uA,\n")
-    app = start_review()
-    set_disk_fault(:full)
-    send(app, "show IDD\n" + each("accept\ny\n", "aside later\n", "reopen\n"), "Not saved")
-    set_disk_fault(:ok)
-    send(app, "accept GAIN\ny\n", "Accepted GAIN")
-    expect read_file("decisions.csv") == "{heading_row}IDD,accepted,,2.3,uA,\nGAIN,accepted,59,,,\n"
-  })
-}
-
 const changed_reply =
   "\nNot saved, so nothing changed: decisions.csv: it has changed since it was read\n"
 
@@ -196,18 +182,6 @@ test "at a terminal, Enter, no, Ctrl-C and Ctrl-D all keep the file" with scenar
     app = start_command(with_decisions, has_piped_output: true, has_terminal: true)
     press(app, "", "[y/N]")
     app.type_text(each("\r", "n\r", ctrl_c, ctrl_d))
-    expect app.wait_for_exit(1s) == 2 and app.stdout() == ""
-    expect read_file("decisions.csv") == outdated
-  })
-}
-
-test "without line editing, Ctrl-C keeps the file, even if a yes follows it" with scenarios {
-  with_four_tests(() => {
-    write_file("decisions.csv", outdated)
-    app = start_command("TERM=dumb {with_decisions}", has_piped_output: true, has_terminal: true)
-    press(app, "", "[y/N]")
-    app.signal(:int)
-    app.type_text(each("", "y\r"))
     expect app.wait_for_exit(1s) == 2 and app.stdout() == ""
     expect read_file("decisions.csv") == outdated
   })

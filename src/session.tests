@@ -1,5 +1,7 @@
-import ./inputs
+import server/scenarios { run_command }
 import ./helpers/samples { between, spec_of, study_of, three_tests }
+import ./helpers/tool { study_files, with_study }
+import ./inputs
 
 fn start() -> Session { Session(Review(three_tests())) }
 
@@ -146,6 +148,9 @@ test "help has a line for each command" {
     == "accept lower upper limits aside reopen show next list summary help done"
 }
 
+const other_test_reply =
+  "The note starts with another test's name. Show that test first, or reword the note."
+
 // The ways to write one word. The first word starts the second, and the Kelvin sign takes three
 // bytes where k takes one.
 const spellings: List<List<Text>> = [["v", "V"], ["vδ", "VΔ"], ["k", "K", "\u{212a}"]]
@@ -179,11 +184,54 @@ test "aside never decides this test if the note is about another, and otherwise 
     .filter(name => note.words.first_items(name.words.size) == name.words)
     .max_by(name => name.words.size)
   if longest is some(name) and name.words != own_name.words {
-    expect reply
-      == "The note starts with another test's name. Show that test first, or reword the note."
+    expect reply == other_test_reply
     expect session == before
   } else {
     expect session.review.decisions[0] == :set_aside(note.written().replace("  ", " "))
     expect session.review.decisions[1..] == before.review.decisions[1..]
   }
+}
+
+test "a note that starts with another test's name doesn't replace this test's limits"
+    with scenarios {
+  with_study(
+    "test,min,max,unit\nVREF,1.188,1.212,V\nIDD_SLEEP,,2.5,uA\n",
+    "test,repeatability\nVREF,0.0008\nIDD_SLEEP,0.2\n",
+    "part,VREF,IDD_SLEEP\n1,1.2,1.8\n2,1.2,2.4\n",
+    () => {
+      output = run_command(
+        study_files,
+        input: "accept\ny\nshow IDD_SLEEP\naside VREF too noisy\naside vref\nshow VREF\naside VREF too noisy\n",
+      ).stdout
+      expect output.contains("""
+        IDD_SLEEP> aside VREF too noisy
+        {other_test_reply}
+        IDD_SLEEP> aside vref
+        {other_test_reply}
+        IDD_SLEEP> show VREF
+        """)
+      expect output.contains("""
+        IDD_SLEEP  accepted    none    2.3  uA    100.00%   50.00%  -50.00 pts
+        VREF       set aside  1.188  1.212  V     100.00%  100.00%    0.00 pts  VREF too noisy
+        """)
+    },
+  )
+}
+
+test "the longest name that a note starts with is the one that counts" with scenarios {
+  with_study(
+    "test,min,max,unit\nVout,0,10,V\nVout 3.3,3,3.6,V\n",
+    "test,repeatability\nVout,1\nVout 3.3,0.1\n",
+    "part,Vout,Vout 3.3\n1,5,3.3\n2,9.5,3.3\n",
+    () => {
+      output = run_command(
+        study_files,
+        input: "aside vout 3.3 drifts\naside Vout 3.35 was seen\naside Vout drifts\naside Vout 3.3 drifts\n",
+      ).stdout
+      expect output.contains("\nVout> aside vout 3.3 drifts\n{other_test_reply}\n")
+      expect output.contains("\nVout> aside Vout 3.35 was seen\nSet Vout aside.")
+      expect output.contains("\nVout 3.3> aside Vout drifts\n{other_test_reply}\n")
+      expect output.contains("\nVout 3.3> aside Vout 3.3 drifts\nSet Vout 3.3 aside.")
+    },
+  )
 }

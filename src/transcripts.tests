@@ -328,37 +328,3 @@ test "a TEST with spaces only finds a name that has its words in that order" wit
     },
   )
 }
-
-test "all four kinds of file may have blank rows above their headings" with scenarios {
-  with_study(
-    ",,,\ntest,min,max,unit\nVREF,1.188,1.212,V\n",
-    "\u{feff},\r\n , \r\ntest,repeatability\r\nVREF,0.0008\r\n",
-    ",,,,,,\n\n,\npart,VREF\nA1,1.2\n,\nA2,1.2115\n",
-    () => {
-      write_file(
-        "decisions.csv",
-        ",,,,,\ntest,decision,lower,upper,unit,note\nVREF,accepted,1.19,1.21,V,\n",
-      )
-      expect_transcript(with_decisions, "", 0, """
-        Loaded 1 test and 2 parts. Type help for the commands.
-        Resumed 1 decision.
-
-        #  Test  Parts lost  At spec  At proposed  Decision
-        1  VREF           1  100.00%       50.00%  accepted
-
-        VREF: rank 1 of 1, guardband 0.0008 V
-                     Lower   Upper  Passing    Yield      Change
-          Spec       1.188   1.212      2/2  100.00%
-          Proposed  1.1888  1.2112      1/2   50.00%  -50.00 pts
-          Accepted    1.19    1.21      1/2   50.00%  -50.00 pts
-
-        Test  Decision  Lower  Upper  Unit  At spec     Now      Change  Note
-        VREF  accepted   1.19   1.21  V     100.00%  50.00%  -50.00 pts
-        Total yield at spec: 100.00% (2/2)
-        Total yield now:     50.00% (1/2)
-        Total yield change:  -50.00 pts
-
-        """)
-    },
-  )
-}

@@ -1,6 +1,61 @@
-// Reviews that are resumed while the units in their files come and go.
-import server/scenarios { read_file, run_command, write_file }
-import ./helpers/tool { expect_transcript, with_decisions, with_study, with_tool }
+// Units that the input files disagree on, and that come and go between one run and the next.
+import server/scenarios { read_file, run_command, set_disk_fault, write_file }
+import ./helpers/studies { heading_row, ten_parts }
+import ./helpers/tool {
+  expect_transcript, refused, send, start_review, study_files, with_decisions, with_study,
+  with_tool,
+}
+
+test "a gauge study in another unit is refused" with scenarios {
+  with_study(
+    "test,min,max,unit\nILEAK,,100,nA\n",
+    "test,repeatability,unit\nILEAK,0.005,uA\n",
+    "part,ILEAK\n1,80\n2,97\n",
+    () => {
+      expect run_command(study_files)
+        == refused("specs.csv, line 2: ILEAK is in \"nA\", but the gauge study has it in \"uA\"")
+    },
+  )
+}
+
+test "a gauge study is refused if one unit differs only in its case" with scenarios {
+  with_study(
+    "test,min,max,unit\nILEAK,,100,nA\nVOS,-5,5,mV\n",
+    "Test,Unit,Repeatability\nILEAK,nA,5\nVOS,MV,0.5\n",
+    "part,ILEAK,VOS\n1,80,0\n2,97,1\n",
+    () => {
+      expect run_command(study_files)
+        == refused("specs.csv, line 3: VOS is in \"mV\", but the gauge study has it in \"MV\"")
+    },
+  )
+}
+
+test "a gauge study in another unit is refused under the heading units too" with scenarios {
+  with_study(
+    "test,min,max,units\nVREF,1188,1212,mV\n",
+    "Test,Repeatability,Units\nVREF,0.0008,V\n",
+    "VREF\n1200\n",
+    () => {
+      expect run_command(study_files, input: "accept\ny\n")
+        == refused("specs.csv, line 2: VREF is in \"mV\", but the gauge study has it in \"V\"")
+    },
+  )
+}
+
+test "a unit that only one file gives isn't compared" with scenarios {
+  with_study(
+    "test,min,max,unit\nILEAK,,100,nA\nVOS,-5,5,mV\nGAIN,60,,\n",
+    "test,repeatability,unit\nILEAK,5, nA \nVOS,0.5,\nGAIN,1,dB\nOLD,3,Hz\n",
+    "part,ILEAK,VOS,GAIN\n1,80,0,70\n2,97,1,70\n3,96,4.6,70\n4,95,-4.5,61\n",
+    () => {
+      result = run_command(study_files, input: "accept\ny\nshow GAIN\n")
+      expect result.exit_code == 0
+      expect result.stdout.contains("\nAccepted ILEAK up to 95 nA.\n")
+      expect result.stdout.contains("\nVOS: rank 2 of 3, guardband 0.5 mV\n")
+      expect result.stdout.contains("\nGAIN: rank 3 of 3, guardband 1 dB\n")
+    },
+  )
+}
 
 test "a limit keeps its unit through a run whose files give none" with scenarios {
   with_tool(() => {
@@ -174,6 +229,20 @@ test "a unit that only the gauge study gives is shown, saved and compared" with 
       )
     },
   )
+}
+
+test "a limit keeps its saved unit if the decision that would replace it can't be saved"
+    with scenarios {
+  specs = "test,min,max\nIDD,,2.5\nGAIN,58,\n"
+  with_study(specs, "test,repeatability\nIDD,0.2\nGAIN,1\n", ten_parts, () => {
+    write_file("decisions.csv", "{heading_row}IDD,accepted,,2.3,uA,\n")
+    app = start_review()
+    set_disk_fault(:full)
+    send(app, "show IDD\n" + each("accept\ny\n", "aside later\n", "reopen\n"), "Not saved")
+    set_disk_fault(:ok)
+    send(app, "accept GAIN\ny\n", "Accepted GAIN")
+    expect read_file("decisions.csv") == "{heading_row}IDD,accepted,,2.3,uA,\nGAIN,accepted,59,,,\n"
+  })
 }
 
 type Unit = uA | nA
