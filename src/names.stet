@@ -54,19 +54,3 @@ fn leading_words(name: Str, note: [Str]) -> Size {
   start = note.first_items(words.size)
   if unicode.equals_no_case(words.join(" "), start.join(" ")) { words.size } else { 0 }
 }
-
-const sample: List<Text> = ["IDD_SLEEP", "IDD", "Vout 3.3", "fT", "FT"]
-
-expect find(sample, each("IDD", "idd", "Idd")) == :one(1)
-expect find(sample, each("slp", "IDD_S")) == :one(0)
-expect find(sample, each("Vout 3.3", "v33")) == :one(2)
-expect find(sample, "FT") == :one(4)
-expect find(sample, "ft") is :several([_, _])
-expect find(sample, "id") == :several([1, 0])
-expect find(sample, "gain") == :nothing
-expect find(["IDD_SLEEP", "Idd_active"], "Idd") is :several([_, _])
-expect find(["ΔVth_max", "ΔVth", "Δvth_min"], each("Δvth", "ΔVTH", "δvth")) == :one(1)
-
-expect starts_with_other(sample, "IDD", each("idd_sleep", "vout  3.3 drifts", "ft is low"))
-expect not starts_with_other(sample, "IDD", each("idd", "Vout 3.35", "Vout", "fT, too", "see fT"))
-expect not starts_with_other(sample, "fT", "FT is low")

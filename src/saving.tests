@@ -1,22 +1,10 @@
-// These tests run the real main with --decisions, on a simulated machine.
+// Saving each decision, whatever happens to the disk, the file or the program.
 import tasks
 import server/scenarios {
-  CommandResult, becomes_true, main_host, power_loss, read_file, read_file_bytes, remove_file,
-  run_command, set_disk_fault, start_command, write_file,
+  main_host, power_loss, read_file, remove_file, run_command, set_disk_fault, write_file,
 }
-import ./helpers/screens { ctrl_c, ctrl_d, press }
-import ./helpers/studies { heading_row, outdated, ten_parts, undecided, with_four_tests, with_idd }
-import ./helpers/tool { refused, send, start_review, study_files, with_decisions }
-
-test "a missing or empty file starts afresh, and prints what a review without one does"
-    with scenarios {
-  with_four_tests(() => {
-    if each(false, true) { write_file("decisions.csv", "") }
-    input = "accept\nn\nupper 9\nnext\n"
-    expect run_command(with_decisions, input: input) == run_command(study_files, input: input)
-    expect read_file("decisions.csv") == undecided
-  })
-}
+import ./helpers/studies { heading_row, undecided, with_four_tests, with_idd }
+import ./helpers/tool { refused, send, start_review, with_decisions }
 
 test "each decision is in the file by the time of its reply" with scenarios {
   with_four_tests(() => {
@@ -28,38 +16,6 @@ test "each decision is in the file by the time of its reply" with scenarios {
     expect read_file("decisions.csv") == with_idd(`set aside,,2.5,uA,"noisy, ""redo"""`)
     send(app, "reopen IDD\n", "IDD is undecided.")
     expect read_file("decisions.csv") == undecided
-  })
-}
-
-test "saved limits stay as they were when the guardband has shrunk" with scenarios {
-  with_four_tests(() => {
-    _ = run_command(with_decisions, input: "accept\ny\n")
-    write_file("gauge.csv", "test,repeatability\nVREF,0\nIDD,0.1\nGAIN,0\nILEAK,0\n")
-    output = run_command(with_decisions).stdout
-    expect output.contains("\nResumed 1 decision.\n")
-      and output.contains("\nIDD   accepted   none    2.3 ")
-    expect read_file("decisions.csv") == with_idd("accepted,,2.3,uA,")
-  })
-}
-
-test "a bad file is named, and left untouched" with scenarios {
-  with_four_tests(() => {
-    (contents, problem) = each(
-      (ten_parts, ", line 1: a decisions file has the headings {heading_row.trim()}"),
-      ("{heading_row}OLD,accepted,1,2,,\nOLD,undecided,,,,\n", ", line 3: OLD is listed twice"),
-    )
-    write_file("decisions.csv", contents)
-    expect run_command(with_decisions, input: "y\naccept\ny\n") == refused("decisions.csv{problem}")
-    expect read_file("decisions.csv") == contents
-  })
-}
-
-test "a file that isn't UTF-8 is left untouched" with scenarios {
-  with_four_tests(() => {
-    latin_1 = concat([heading_row, "IDD,set aside,,,,5 ", [0xb5], "A\n"])
-    write_file("decisions.csv", latin_1)
-    expect run_command(with_decisions) == refused("decisions.csv: it isn't UTF-8 text")
-    expect read_file_bytes("decisions.csv") == latin_1
   })
 }
 
@@ -124,66 +80,6 @@ test "a file that something else has changed is left alone" with scenarios {
     // It's the contents that count.
     write_file("decisions.csv", undecided)
     send(app, "accept\ny\n", "Accepted IDD")
-  })
-}
-
-const too_wide = "No longer holds: the upper limit of IDD must be at most 2.3 uA, its spec maximum minus the guardband.\n"
-
-test "only a yes drops the decisions that no longer hold" with scenarios {
-  with_four_tests(() => {
-    write_file("decisions.csv", outdated)
-    for answer in ["n", "", "yeah", "accept"] {
-      expect run_command(with_decisions, input: "{answer}\ny\n") == CommandResult {
-        exit_code: 2,
-        stdout: "{too_wide}Drop 1 saved decision? [y/N] {answer}\n",
-        stderr: "guardband: no decision was dropped, and the decisions file is as it was\n",
-      }
-    }
-
-    unanswered = run_command(with_decisions)
-    expect unanswered.exit_code == 2 and unanswered.stdout == too_wide
-    expect read_file("decisions.csv") == outdated
-
-    expect run_command(with_decisions, input: " YES\n").exit_code == 0
-    expect read_file("decisions.csv")
-      == undecided.replace("GAIN,undecided,58,,dB,", "GAIN,set aside,58,,dB,later")
-  })
-}
-
-test "a file that's changed while I'm being asked is left alone" with scenarios {
-  with_four_tests(() => {
-    write_file("decisions.csv", outdated)
-    app = start_command(with_decisions)
-    expect becomes_true(1s, () => app.stdout() == too_wide)
-    write_file("decisions.csv", with_idd("accepted,,2.2,uA,"))
-    app.type_text("y\n")
-    expect app.wait_for_exit(1s) == 2 and not app.stdout().contains("Loaded")
-    expect read_file("decisions.csv") == with_idd("accepted,,2.2,uA,")
-  })
-}
-
-test "at any terminal, I'm asked about dropping, and a yes starts the review" with scenarios {
-  with_four_tests(() => {
-    write_file("decisions.csv", outdated)
-    app = start_command(
-      each("", "TERM=dumb ") + with_decisions,
-      has_piped_output: each(false, true),
-      has_terminal: true,
-    )
-    press(app, "", "minus the guardband.\nDrop 1 saved decision? [y/N]")
-    press(app, "y\r", "IDD>")
-    expect read_file("decisions.csv")?.contains("\nIDD,undecided,") == true
-  })
-}
-
-test "at a terminal, Enter, no, Ctrl-C and Ctrl-D all keep the file" with scenarios {
-  with_four_tests(() => {
-    write_file("decisions.csv", outdated)
-    app = start_command(with_decisions, has_piped_output: true, has_terminal: true)
-    press(app, "", "[y/N]")
-    app.type_text(each("\r", "n\r", ctrl_c, ctrl_d))
-    expect app.wait_for_exit(1s) == 2 and app.stdout() == ""
-    expect read_file("decisions.csv") == outdated
   })
 }
 

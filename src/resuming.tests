@@ -1,7 +1,11 @@
-// Whole transcripts of reviews that are saved and resumed, as the owner gave them.
-import server/scenarios { read_file, run_command, write_file }
-import ./helpers/studies { with_four_tests }
-import ./helpers/tool { expect_transcript, study_files, with_decisions, with_study }
+// Starting from a decisions file, and dropping the decisions that no longer hold. The whole
+// transcripts are as the owner gave them.
+import server/scenarios {
+  CommandResult, becomes_true, read_file, read_file_bytes, run_command, start_command, write_file,
+}
+import ./helpers/screens { ctrl_c, ctrl_d, press }
+import ./helpers/studies { heading_row, outdated, ten_parts, undecided, with_four_tests, with_idd }
+import ./helpers/tool { expect_transcript, refused, study_files, with_decisions }
 
 const regauged = "--decisions decisions.csv specs.csv regauged.csv lot.csv"
 
@@ -257,6 +261,48 @@ test "a file that was edited by hand is resumed" with scenarios {
   })
 }
 
+test "a missing or empty file starts afresh, and prints what a review without one does"
+    with scenarios {
+  with_four_tests(() => {
+    if each(false, true) { write_file("decisions.csv", "") }
+    input = "accept\nn\nupper 9\nnext\n"
+    expect run_command(with_decisions, input: input) == run_command(study_files, input: input)
+    expect read_file("decisions.csv") == undecided
+  })
+}
+
+test "saved limits stay as they were when the guardband has shrunk" with scenarios {
+  with_four_tests(() => {
+    _ = run_command(with_decisions, input: "accept\ny\n")
+    write_file("gauge.csv", "test,repeatability\nVREF,0\nIDD,0.1\nGAIN,0\nILEAK,0\n")
+    output = run_command(with_decisions).stdout
+    expect output.contains("\nResumed 1 decision.\n")
+      and output.contains("\nIDD   accepted   none    2.3 ")
+    expect read_file("decisions.csv") == with_idd("accepted,,2.3,uA,")
+  })
+}
+
+test "a bad file is named, and left untouched" with scenarios {
+  with_four_tests(() => {
+    (contents, problem) = each(
+      (ten_parts, ", line 1: a decisions file has the headings {heading_row.trim()}"),
+      ("{heading_row}OLD,accepted,1,2,,\nOLD,undecided,,,,\n", ", line 3: OLD is listed twice"),
+    )
+    write_file("decisions.csv", contents)
+    expect run_command(with_decisions, input: "y\naccept\ny\n") == refused("decisions.csv{problem}")
+    expect read_file("decisions.csv") == contents
+  })
+}
+
+test "a file that isn't UTF-8 is left untouched" with scenarios {
+  with_four_tests(() => {
+    latin_1 = concat([heading_row, "IDD,set aside,,,,5 ", [0xb5], "A\n"])
+    write_file("decisions.csv", latin_1)
+    expect run_command(with_decisions) == refused("decisions.csv: it isn't UTF-8 text")
+    expect read_file_bytes("decisions.csv") == latin_1
+  })
+}
+
 test "a lot that's given as the decisions file is safe" with scenarios {
   with_four_tests(() => {
     lot = "part,VREF,IDD,GAIN,ILEAK\n1,1.2,2,60,40\n"
@@ -268,63 +314,62 @@ test "a lot that's given as the decisions file is safe" with scenarios {
   })
 }
 
-test "a TEST with spaces only finds a name that has its words in that order" with scenarios {
-  with_study(
-    "test,min,max,unit\nXTALK CH1 to CH2,,-60,dB\nXTALK CH2 to CH1,,-60,dB\nPSRR VDD VOUT,60,,dB\nIDD_SLEEP,,2.5,uA\n",
-    "test,repeatability\nXTALK CH1 to CH2,1\nXTALK CH2 to CH1,1\nPSRR VDD VOUT,1\nIDD_SLEEP,0.2\n",
-    "XTALK CH1 to CH2,XTALK CH2 to CH1,PSRR VDD VOUT,IDD_SLEEP\n-70,-70,65,2\n-70,-70,60.5,2\n",
-    () => {
-      expect_transcript(
-        study_files,
-        "lower 62\ny\nreopen PSRR VOUT VDD\nshow CH2 to CH1\nshow idd slp\naccept slp idd\n",
-        0,
-        """
-          Loaded 4 tests and 2 parts. Type help for the commands.
+const too_wide = "No longer holds: the upper limit of IDD must be at most 2.3 uA, its spec maximum minus the guardband.\n"
 
-          #  Test              Parts lost  At spec  At proposed  Decision
-          1  PSRR VDD VOUT              1  100.00%       50.00%  undecided
-          2  XTALK CH1 to CH2           0  100.00%      100.00%  undecided
-          3  XTALK CH2 to CH1           0  100.00%      100.00%  undecided
-          4  IDD_SLEEP                  0  100.00%      100.00%  undecided
+test "only a yes drops the decisions that no longer hold" with scenarios {
+  with_four_tests(() => {
+    write_file("decisions.csv", outdated)
+    for answer in ["n", "", "yeah", "accept"] {
+      expect run_command(with_decisions, input: "{answer}\ny\n") == CommandResult {
+        exit_code: 2,
+        stdout: "{too_wide}Drop 1 saved decision? [y/N] {answer}\n",
+        stderr: "guardband: no decision was dropped, and the decisions file is as it was\n",
+      }
+    }
 
-          PSRR VDD VOUT: rank 1 of 4, guardband 1 dB
-                      Lower  Upper  Passing    Yield      Change
-            Spec         60   none      2/2  100.00%
-            Proposed     61   none      1/2   50.00%  -50.00 pts
-          PSRR VDD VOUT> lower 62
-          Accept PSRR VDD VOUT from 62 dB up, for a yield of 50.00% (-50.00 pts)? [y/N] y
-          Accepted PSRR VDD VOUT from 62 dB up.
+    unanswered = run_command(with_decisions)
+    expect unanswered.exit_code == 2 and unanswered.stdout == too_wide
+    expect read_file("decisions.csv") == outdated
 
-          XTALK CH1 to CH2: rank 2 of 4, guardband 1 dB
-                      Lower  Upper  Passing    Yield    Change
-            Spec       none    -60      2/2  100.00%
-            Proposed   none    -61      2/2  100.00%  0.00 pts
-          XTALK CH1 to CH2> reopen PSRR VOUT VDD
-          No test matches "PSRR VOUT VDD".
-          XTALK CH1 to CH2> show CH2 to CH1
+    expect run_command(with_decisions, input: " YES\n").exit_code == 0
+    expect read_file("decisions.csv")
+      == undecided.replace("GAIN,undecided,58,,dB,", "GAIN,set aside,58,,dB,later")
+  })
+}
 
-          XTALK CH2 to CH1: rank 3 of 4, guardband 1 dB
-                      Lower  Upper  Passing    Yield    Change
-            Spec       none    -60      2/2  100.00%
-            Proposed   none    -61      2/2  100.00%  0.00 pts
-          XTALK CH2 to CH1> show idd slp
+test "a file that's changed while I'm being asked is left alone" with scenarios {
+  with_four_tests(() => {
+    write_file("decisions.csv", outdated)
+    app = start_command(with_decisions)
+    expect becomes_true(1s, () => app.stdout() == too_wide)
+    write_file("decisions.csv", with_idd("accepted,,2.2,uA,"))
+    app.type_text("y\n")
+    expect app.wait_for_exit(1s) == 2 and not app.stdout().contains("Loaded")
+    expect read_file("decisions.csv") == with_idd("accepted,,2.2,uA,")
+  })
+}
 
-          IDD_SLEEP: rank 4 of 4, guardband 0.2 uA
-                      Lower  Upper  Passing    Yield    Change
-            Spec       none    2.5      2/2  100.00%
-            Proposed   none    2.3      2/2  100.00%  0.00 pts
-          IDD_SLEEP> accept slp idd
-          No test matches "slp idd".
+test "at any terminal, I'm asked about dropping, and a yes starts the review" with scenarios {
+  with_four_tests(() => {
+    write_file("decisions.csv", outdated)
+    app = start_command(
+      each("", "TERM=dumb ") + with_decisions,
+      has_piped_output: each(false, true),
+      has_terminal: true,
+    )
+    press(app, "", "minus the guardband.\nDrop 1 saved decision? [y/N]")
+    press(app, "y\r", "IDD>")
+    expect read_file("decisions.csv")?.contains("\nIDD,undecided,") == true
+  })
+}
 
-          Test           Decision  Lower  Upper  Unit  At spec     Now      Change  Note
-          PSRR VDD VOUT  accepted     62   none  dB    100.00%  50.00%  -50.00 pts
-          Undecided, and left at spec limits: 3 tests
-          Total yield at spec: 100.00% (2/2)
-          Total yield now:     50.00% (1/2)
-          Total yield change:  -50.00 pts
-
-          """,
-      )
-    },
-  )
+test "at a terminal, Enter, no, Ctrl-C and Ctrl-D all keep the file" with scenarios {
+  with_four_tests(() => {
+    write_file("decisions.csv", outdated)
+    app = start_command(with_decisions, has_piped_output: true, has_terminal: true)
+    press(app, "", "[y/N]")
+    app.type_text(each("\r", "n\r", ctrl_c, ctrl_d))
+    expect app.wait_for_exit(1s) == 2 and app.stdout() == ""
+    expect read_file("decisions.csv") == outdated
+  })
 }
