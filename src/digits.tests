@@ -442,3 +442,55 @@ test "limits that are wider than the rounded ones can be typed and resumed" with
       """
   })
 }
+
+test "one limit can cross a rounded proposal, though the pair is allowed" with scenarios {
+  with_study(
+    "test,min,max,unit\nVREF,1.188,1.212,V\nIDD,,2.5,uA\n",
+    "test,repeatability\nVREF,0.0008\nIDD,0.51\n",
+    "part,VREF,IDD\n1,1.2,0.9\n2,1.2,1.5\n3,1.2115,1\n4,1.19,1.99\n",
+    () => {
+      expect_transcript(
+        "--digits 1 {study_files}",
+        "upper 2\nlower 1.2\nlimits 1.2 1.99\ny\naccept\ny\n",
+        0,
+        """
+          Loaded 2 tests and 4 parts. Type help for the commands.
+
+          #  Test  Parts lost  At spec  At proposed  Decision
+          1  IDD            2  100.00%       50.00%  undecided
+          2  VREF           1  100.00%       75.00%  undecided
+
+          IDD: rank 1 of 2, guardband 0.51 uA
+                      Lower  Upper  Passing    Yield      Change
+            Spec       none    2.5      4/4  100.00%
+            Proposed   none      1      2/4   50.00%  -50.00 pts
+          IDD> upper 2
+          Refused: the upper limit of IDD must be at most 1.99 uA, its spec maximum minus the guardband.
+          IDD> lower 1.2
+          Refused: the lower limit of IDD would be above its upper limit.
+          IDD> limits 1.2 1.99
+          Accept IDD from 1.2 to 1.99 uA, for a yield of 50.00% (-50.00 pts)? [y/N] y
+          Accepted IDD from 1.2 to 1.99 uA.
+
+          VREF: rank 2 of 2, guardband 0.0008 V
+                       Lower   Upper  Passing    Yield      Change
+            Spec       1.188   1.212      4/4  100.00%
+            Proposed  1.1888  1.2112      3/4   75.00%  -25.00 pts
+            Not rounded, since the guardband allows no limit of 1 digit.
+          VREF> accept
+          Accept VREF from 1.1888 to 1.2112 V, for a yield of 75.00% (-25.00 pts)? [y/N] y
+          Accepted VREF from 1.1888 to 1.2112 V.
+          Every test has a decision. Type done to finish.
+
+          Test  Decision   Lower   Upper  Unit  At spec     Now      Change  Note
+          IDD   accepted     1.2    1.99  uA    100.00%  50.00%  -50.00 pts
+          VREF  accepted  1.1888  1.2112  V     100.00%  75.00%  -25.00 pts
+          Total yield at spec: 100.00% (4/4)
+          Total yield now:     50.00% (2/4)
+          Total yield change:  -50.00 pts
+
+          """,
+      )
+    },
+  )
+}

@@ -1,7 +1,9 @@
 // Runs of main on good and bad input files.
 import server/scenarios { run_command, write_file }
 import ./helpers/studies { two_lots, with_three_tests }
-import ./helpers/tool { expect_transcript, refused, study_files, with_decisions, with_study }
+import ./helpers/tool {
+  expect_transcript, refused, study_files, with_decisions, with_study, with_tool,
+}
 
 test "the lots are ranked together" with scenarios {
   with_three_tests(() => {
@@ -91,6 +93,77 @@ test "all four kinds of file may have blank rows above their headings" with scen
         Total yield change:  -50.00 pts
 
         """)
+    },
+  )
+}
+
+test "lots may order their columns differently, and leave measurements out" with scenarios {
+  with_tool(
+    [
+      ("specs.csv", "test,min,max,unit\nVREF,1.188,1.212,V\nIDD,,2.5,uA\n"),
+      ("gauge.csv", "test,repeatability\nVREF,0.0008\nIDD,0.2\n"),
+      ("lot_a.csv", "part,VREF,IDD\nA1,1.2,2\nA2,1.1885,2.4\nA3,1.25,\n"),
+      ("lot_b.csv", "IDD,site,VREF\n2.35,1,1.2\n,2,1.201\n,3,\n9.9e37,4,1.2\n2.3,5,1.2112\n"),
+    ],
+    () => {
+      expect_transcript("specs.csv gauge.csv lot_a.csv lot_b.csv", "accept\ny\naccept\ny\n", 0, """
+        Loaded 2 tests and 8 parts. Type help for the commands.
+
+        #  Test  Parts lost  At spec  At proposed  Decision
+        1  IDD            2   50.00%       25.00%  undecided
+        2  VREF           1   75.00%       62.50%  undecided
+
+        IDD: rank 1 of 2, guardband 0.2 uA
+                    Lower  Upper  Passing   Yield      Change
+          Spec       none    2.5      4/8  50.00%
+          Proposed   none    2.3      2/8  25.00%  -25.00 pts
+          Not measured, so not counted as passing: 3 parts.
+        IDD> accept
+        Accept IDD up to 2.3 uA, for a yield of 25.00% (-25.00 pts)? [y/N] y
+        Accepted IDD up to 2.3 uA.
+
+        VREF: rank 2 of 2, guardband 0.0008 V
+                     Lower   Upper  Passing   Yield      Change
+          Spec       1.188   1.212      6/8  75.00%
+          Proposed  1.1888  1.2112      5/8  62.50%  -12.50 pts
+          Not measured, so not counted as passing: 1 part.
+        VREF> accept
+        Accept VREF from 1.1888 to 1.2112 V, for a yield of 62.50% (-12.50 pts)? [y/N] y
+        Accepted VREF from 1.1888 to 1.2112 V.
+        Every test has a decision. Type done to finish.
+
+        Test  Decision   Lower   Upper  Unit  At spec     Now      Change  Note
+        IDD   accepted    none     2.3  uA     50.00%  25.00%  -25.00 pts
+        VREF  accepted  1.1888  1.2112  V      75.00%  62.50%  -12.50 pts
+        Total yield at spec: 62.50% (5/8)
+        Total yield now:     37.50% (3/8)
+        Total yield change:  -25.00 pts
+
+        """)
+    },
+  )
+}
+
+test "a lot that's named twice is refused before any command is read" with scenarios {
+  with_study(
+    "test,min,max,unit\nVREF,1.188,1.212,V\nIDD,,2.5,uA\n",
+    "test,repeatability\nVREF,0.0008\nIDD,0.2\n",
+    "part,VREF,IDD\n1,1.2,2\n2,1.2,2.4\n3,1.205,0.4\n4,1.19,2.3\n",
+    () => {
+      expect run_command("{study_files} ./lot.csv", input: "accept\ny\n")
+        == refused("./lot.csv: this lot is named twice")
+    },
+  )
+}
+
+test "a bad cell's line number counts the blank rows" with scenarios {
+  with_study(
+    "test,min,max,unit\nVREF,1.188,1.212,V\nIDD,,2.5,uA\n",
+    "test,repeatability\nVREF,0.0008\nIDD,0.2\n",
+    ",,\npart,VREF,IDD\n1,1.2,2\n,,\n2,1.2,NaN\n",
+    () => {
+      expect run_command(study_files, input: "accept\ny\n")
+        == refused("lot.csv, line 5: IDD is \"NaN\", which isn't a number")
     },
   )
 }

@@ -174,3 +174,52 @@ test "a TEST with spaces only finds a name that has its words in that order" wit
     },
   )
 }
+
+test "case chooses between whole names, and a fragment ignores accents" with scenarios {
+  with_study(
+    "test,min,max,unit\nfT,20,,GHz\nFT,0,5,ns\nDÉLAI_MAX,,8,ns\n",
+    "test,repeatability\nfT,1\nFT,0.5\nDÉLAI_MAX,0.25\n",
+    "fT,FT,DÉLAI_MAX\n25,2,6\n20.5,3,7\n",
+    () => {
+      expect_transcript(study_files, "show ft\nshow FT\nshow delai\nshow fT\n", 0, """
+        Loaded 3 tests and 2 parts. Type help for the commands.
+
+        #  Test       Parts lost  At spec  At proposed  Decision
+        1  fT                  1  100.00%       50.00%  undecided
+        2  FT                  0  100.00%      100.00%  undecided
+        3  DÉLAI_MAX           0  100.00%      100.00%  undecided
+
+        fT: rank 1 of 3, guardband 1 GHz
+                    Lower  Upper  Passing    Yield      Change
+          Spec         20   none      2/2  100.00%
+          Proposed     21   none      1/2   50.00%  -50.00 pts
+        fT> show ft
+        2 tests match "ft": fT, FT
+        fT> show FT
+
+        FT: rank 2 of 3, guardband 0.5 ns
+                    Lower  Upper  Passing    Yield    Change
+          Spec          0      5      2/2  100.00%
+          Proposed    0.5    4.5      2/2  100.00%  0.00 pts
+        FT> show delai
+
+        DÉLAI_MAX: rank 3 of 3, guardband 0.25 ns
+                    Lower  Upper  Passing    Yield    Change
+          Spec       none      8      2/2  100.00%
+          Proposed   none   7.75      2/2  100.00%  0.00 pts
+        DÉLAI_MAX> show fT
+
+        fT: rank 1 of 3, guardband 1 GHz
+                    Lower  Upper  Passing    Yield      Change
+          Spec         20   none      2/2  100.00%
+          Proposed     21   none      1/2   50.00%  -50.00 pts
+
+        Undecided, and left at spec limits: 3 tests
+        Total yield at spec: 100.00% (2/2)
+        Total yield now:     100.00% (2/2)
+        Total yield change:  0.00 pts
+
+        """)
+    },
+  )
+}
