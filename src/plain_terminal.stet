@@ -1,0 +1,115 @@
+// Reads lines from a terminal that has no line editing. There Ctrl-C is a signal, and the terminal
+// itself drops the line so far.
+//
+// What's typed right after Ctrl-C may be read before the signal is. It has to be kept for the next
+// line, which `io.read_stdin_line` couldn't do, since it loses part of a line if it's canceled.
+import io
+import sockets { SignalQueue }
+import tasks
+import ./output { Output, is_shown }
+
+// `unread` has been typed, and is the start of the next line.
+pub type PlainTerminal { unread: List<u8> = [] }
+
+type Typed = line(Text) | interrupted | ended
+
+// What one wait brought. `bytes` is none if the input has ended, or if Ctrl-C came before any did.
+data Arrival { bytes: List<u8>?, has_ctrl_c: Bool }
+
+type ReadResult = got(List<u8>?) | failed(io.Error)
+
+pub fn PlainTerminal.new() -> PlainTerminal { PlainTerminal {} }
+
+// After Ctrl-C the command can be typed again. Returns none at the end of the input.
+pub fn PlainTerminal.read_command(edit self, output: Output, label: Str) -> Text? {
+  claim before PlainTerminal.read_line(_, _) { is_shown(label) }
+  claim PlainTerminal.read_line called
+  claim every PlainTerminal.read_line(_, _) returned typed {
+    typed is :interrupted or (succeeds and result == typed.as_line())
+  }
+
+  show_and_listen(output, label, ctrl_c => {
+    var typed = @read_line(ctrl_c)
+    while typed is :interrupted { typed = @read_line(ctrl_c) }
+    typed.as_line()
+  })
+}
+
+// After Ctrl-C the question goes unanswered. Returns none then, and at the end of the input.
+pub fn PlainTerminal.read_answer(edit self, output: Output, label: Str) -> Text? {
+  claim before PlainTerminal.read_line(_, _) { is_shown(label) }
+  claim PlainTerminal.read_line called
+  claim every PlainTerminal.read_line(_, _) returned typed {
+    succeeds and result == typed.as_line()
+  }
+
+  // Nothing that's read along with a Ctrl-C, or after it, answers the question.
+  claim if is_ctrl_c_noticed() { succeeds and result is none }
+
+  show_and_listen(output, label, ctrl_c => {
+    typed = @read_line(ctrl_c)
+
+    // This ends the line on which the terminal shows ^C.
+    if typed is :interrupted { output.say("") }
+    typed.as_line()
+  })
+}
+
+fn Typed.as_line(self) -> Text? {
+  if self is :line(text) { text } else { none }
+}
+
+// Ctrl-C is listened for first, so it counts from the moment that the label can be seen.
+fn show_and_listen(
+  output: Output,
+  label: Str,
+  read: fn(SignalQueue) -> Text? fails io.Error,
+) -> Text? {
+  sockets.receive_signals([:int], ctrl_c => {
+    output.say(label)
+    read(ctrl_c)
+  })
+}
+
+fn PlainTerminal.read_line(edit self, ctrl_c: SignalQueue) -> Typed {
+  claim if is_ctrl_c_noticed() { succeeds and result is :interrupted }
+
+  while not @unread.has('\n') {
+    arrival = wait_for_input(ctrl_c)
+    if arrival.has_ctrl_c {
+      @unread = arrival.bytes else []
+      return :interrupted
+    }
+
+    @unread.append(arrival.bytes else break)
+  }
+
+  if @unread.is_empty() { return :ended }
+
+  // A byte-order mark that was pasted in is dropped, as it is from a piped line.
+  (line, rest) = @unread.cut('\n')
+  text = Text(line.utf8_lossy().trim_prefix("\u{feff}"))
+  @unread = copy (rest else [])
+  :line(text)
+}
+
+spec fn is_ctrl_c_noticed() -> Bool {
+  any wait_for_input(_) returned arrival { arrival.has_ctrl_c }
+}
+
+// Waits for input or Ctrl-C, whichever comes first.
+fn wait_for_input(ctrl_c: SignalQueue) -> Arrival {
+  (read, signal) = tasks.race(
+    () => ReadResult.got(io.read_stdin_chunk()) catch e { :failed(e) },
+    () => ctrl_c.next(),
+  )
+
+  // If the read wins, the other side is canceled even though a Ctrl-C may be waiting. Without this
+  // second look, a line that was typed right after it would answer the question.
+  has_ctrl_c = (signal else ctrl_c.next(wait: 0s)) is not none
+  match take read {
+    :got(bytes) => Arrival { bytes, has_ctrl_c }
+    :failed(_) if has_ctrl_c => Arrival { bytes: none, has_ctrl_c }  // It lost, and was canceled.
+    :failed(e) => fail e
+  }
+}
