@@ -38,6 +38,7 @@ pub fn Dialog.say(self, text: Str) {
 // Returns none at the end of the input. Fails with Interrupted if a signal is ending the program.
 pub fn Dialog.read_command(edit self, current_test: Str, test_names: [Text]) -> Text? {
   // Whichever way a line is read, it's handed on as it was typed.
+  claim terminal.prompt called or PlainTerminal.read_command called or read_piped called
   claim every read_piped(_, _) returned line { succeeds and result == line }
   claim every PlainTerminal.read_command(_, _, _) returned line { succeeds and result == line }
   claim terminal.prompt failed _ or every prompt.Input.read(_, _, _, _) returned typed {

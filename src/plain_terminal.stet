@@ -22,8 +22,8 @@ pub fn PlainTerminal.new() -> PlainTerminal { PlainTerminal {} }
 
 // After Ctrl-C the command can be typed again. Returns none at the end of the input.
 pub fn PlainTerminal.read_command(edit self, output: Output, label: Str) -> Text? {
-  claim before PlainTerminal.read_line(_, _) { is_shown(label) }
-  claim PlainTerminal.read_line called
+  claim before PlainTerminal.read_line(now, _) { is_shown(label) and is_as_left(now, old self) }
+  claim PlainTerminal.read_line called and if succeeds { is_as_left(self, old self) }
   claim every PlainTerminal.read_line(_, _) returned typed {
     typed is :interrupted or (succeeds and result == typed.as_line())
   }
@@ -37,8 +37,8 @@ pub fn PlainTerminal.read_command(edit self, output: Output, label: Str) -> Text
 
 // After Ctrl-C the question goes unanswered. Returns none then, and at the end of the input.
 pub fn PlainTerminal.read_answer(edit self, output: Output, label: Str) -> Text? {
-  claim before PlainTerminal.read_line(_, _) { is_shown(label) }
-  claim PlainTerminal.read_line called
+  claim before PlainTerminal.read_line(now, _) { is_shown(label) and is_as_left(now, old self) }
+  claim PlainTerminal.read_line called and if succeeds { is_as_left(self, old self) }
   claim every PlainTerminal.read_line(_, _) returned typed {
     succeeds and result == typed.as_line()
   }
@@ -55,7 +55,18 @@ pub fn PlainTerminal.read_answer(edit self, output: Output, label: Str) -> Text?
   })
 }
 
+// Only `read_line` has changed the unread input since `at_start`.
+spec fn is_as_left(now: PlainTerminal, at_start: PlainTerminal) -> Bool {
+  if PlainTerminal.read_line called {
+    last PlainTerminal.read_line(left, _) returned _ and now == left
+  } else {
+    now == at_start
+  }
+}
+
 fn Typed.as_line(self) -> Text? {
+  claim if self is :line(text) { result == text } else { result is none }
+
   if self is :line(text) { text } else { none }
 }
 
@@ -72,9 +83,26 @@ fn show_and_listen(
 }
 
 fn PlainTerminal.read_line(edit self, ctrl_c: SignalQueue) -> Typed {
-  claim if is_ctrl_c_noticed() { succeeds and result is :interrupted }
+  claim (succeeds and result is :interrupted) == is_ctrl_c_noticed()
+
+  // A line is just what was typed, and nothing that was typed after it is lost.
+  claim if succeeds {
+    match result {
+      :line(text) => is_first_line(old @unread + received(), text, @unread)
+      :interrupted => last wait_for_input(_) returned arrival and @unread == (arrival.bytes else [])
+      :ended => (old @unread + received()).is_empty() and @unread.is_empty()
+    }
+  }
+
+  // Only the end of the input cuts a line short.
+  claim if succeeds and result is not :interrupted {
+    (old @unread + received()).has('\n')
+      or last wait_for_input(_) returned arrival and arrival.bytes is none
+  }
 
   while not @unread.has('\n') {
+    invariant @unread == old @unread + received()
+
     arrival = wait_for_input(ctrl_c)
     if arrival.has_ctrl_c {
       @unread = arrival.bytes else []
@@ -93,12 +121,31 @@ fn PlainTerminal.read_line(edit self, ctrl_c: SignalQueue) -> Typed {
   :line(text)
 }
 
+// All the input that has arrived, in order.
+spec fn received() -> [u8] {
+  wait_for_input.calls.flat_map(call => call.result?.bytes else [])
+}
+
+// `text` is what `typed` has before its first line break, and `rest` is all that it has after.
+spec fn is_first_line(typed: [u8], text: Str, rest: [u8]) -> Bool {
+  (first, after) = typed.cut('\n')
+  text == first.utf8_lossy().trim_prefix("\u{feff}") and rest == (after else [])
+}
+
 spec fn is_ctrl_c_noticed() -> Bool {
   any wait_for_input(_) returned arrival { arrival.has_ctrl_c }
 }
 
 // Waits for input or Ctrl-C, whichever comes first.
 fn wait_for_input(ctrl_c: SignalQueue) -> Arrival {
+  // It reads once, and hands on just what it read.
+  claim io.read_stdin_chunk.calls.size == 1
+  claim every io.read_stdin_chunk() returned bytes { succeeds and result.bytes == bytes }
+  claim if io.read_stdin_chunk failed _ { fails or (result.has_ctrl_c and result.bytes is none) }
+
+  // It reports a Ctrl-C if there was one, and never otherwise.
+  claim (succeeds and result.has_ctrl_c) == SignalQueue.next returned some(_)
+
   (read, signal) = tasks.race(
     () => ReadResult.got(io.read_stdin_chunk()) catch e { :failed(e) },
     () => ctrl_c.next(),
