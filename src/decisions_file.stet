@@ -1,9 +1,9 @@
 // The file that keeps the decisions. The program writes no other.
 import file_changes { Snapshot }
 import io
+import ./failure { Failed }
 import ./inputs
 import ./limits { Spec }
-import ./load { Failed }
 import ./review { Decision }
 import ./saved
 
@@ -19,19 +19,18 @@ pub fn DecisionsFile.open(path: Path) -> DecisionsFile {
   claim never uses files except [files.read]
 
   // Reading a pipe could wait forever, and it couldn't be saved anyway.
-  found = io.stat(path) catch e { fail Failed { message: e.unquoted() } }
-  if found is some(stat) and stat.kind is not :file {
+  if io.stat(path) is some(stat) and stat.kind is not :file {
     fail Failed { message: "{path}: this isn't a regular file" }
   }
 
-  seen = file_changes.snapshot(path) catch e { fail Failed { message: e.unquoted() } }
+  seen = file_changes.snapshot(path)
   DecisionsFile { path, last_saved: seen.bytes else [], seen }
 }
 
 pub fn DecisionsFile.rows(self) -> Map<Text, Decision> {
   bytes = @seen.bytes else return Map()
-  text = bytes.utf8() else fail Failed { message: io.error(@path, :not_utf8).unquoted() }
-  inputs.read_decisions(text) catch e { fail load.failure_in(@path, e) }
+  text = bytes.utf8() else fail io.error(@path, :not_utf8)
+  inputs.read_decisions(text) catch e { fail Failed.in_file(@path, e) }
 }
 
 // Replaces the whole file, so that a crash leaves the old one or the new one.
@@ -56,16 +55,13 @@ pub fn DecisionsFile.save(edit self, specs: [Spec], decisions: [Decision]) {
 
   // Another run may have saved the very same decision, which `undo` would take for this run's
   // write.
-  found = file_changes.snapshot(@path) catch e { fail Failed { message: e.unquoted() } }
-  if found.bytes != @seen.bytes {
-    fail Failed { message: io.error(@path, :changed).unquoted() }
-  }
+  if file_changes.snapshot(@path).bytes != @seen.bytes { fail io.error(@path, :changed) }
 
   contents = saved.written(specs, decisions).into_bytes()
   @seen.replace_if_unchanged(@path, contents, new_file_mode) catch e {
     is_as_saved = e.reason is :changed or (@undo(contents) catch _ { false })
-    doubt = if is_as_saved { "" } else { ", and it may have been replaced all the same" }
-    fail Failed { message: "{e.unquoted()}{doubt}" }
+    if is_as_saved { fail e }
+    fail Failed { message: "{e.unquoted()}, and it may have been replaced all the same" }
   }
 
   @seen = Snapshot { bytes: contents }

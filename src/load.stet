@@ -1,11 +1,9 @@
 // Loads a study from its files.
 import io
+import ./failure { Failed }
 import ./inputs
 import ./study { Part, Study }
 import ./value { Digits }
-
-// The message names the file, and the line if there is one.
-pub data Failed { message: Text }
 
 // It's the same for every name of a file, and every link to it.
 data FileId { device: Int, inode: Int }
@@ -29,19 +27,13 @@ pub fn study(specs_file: Path, gauge_file: Path, lot_files: [Path], digits: Digi
 }
 
 fn parse_file<T: Owned>(path: Path, parse: fn(Str) -> T fails inputs.Invalid) -> T {
-  text = io.read_text(path) catch e { fail Failed { message: "{e.unquoted()}" } }
-  parse(text) catch e { fail failure_in(path, e) }
-}
-
-pub fn failure_in(path: Path, problem: inputs.Invalid) -> Failed {
-  place = if problem.line is some(line) { "{path}, line {line}" } else { "{path}" }
-  Failed { message: "{place}: {problem.message}" }
+  text = io.read_text(path)
+  parse(text) catch e { fail Failed.in_file(path, e) }
 }
 
 // Overlapping globs would otherwise count a lot's parts twice. A missing lot fails when it's read.
 fn refuse_repeat(lot: Path, edit seen: Set<FileId>) {
-  found = io.stat(lot) catch e { fail Failed { message: "{e.unquoted()}" } }
-  stat = found else return
+  stat = io.stat(lot) else return
   id = FileId { device: stat.device, inode: stat.inode }
   if seen.has(id) { fail Failed { message: "{lot}: this lot is named twice" } }
   seen.add(id)

@@ -4,7 +4,8 @@ import io
 import system
 import ./decisions_file { DecisionsFile }
 import ./dialog { Dialog, shield_from_ctrl_c }
-import ./load { Failed }
+import ./failure { Failed }
+import ./load
 import ./review { Review }
 import ./saved { Lapsed }
 import ./session { Choice, Session }
@@ -124,7 +125,7 @@ fn save_and_decide(edit session: Session, edit file: DecisionsFile?, choice: Cho
   if edit file is some(kept) {
     var decisions = copy session.review.decisions
     decisions[choice.test] = choice.decision
-    kept.save(session.review.study.specs, decisions) catch e {
+    failure.worded(() => kept.save(session.review.study.specs, decisions)) catch e {
       return "Not saved, so nothing changed: {e.message}"
     }
   }
@@ -231,7 +232,7 @@ fn begin(options: Options, edit dialog: Dialog) -> (Review, DecisionsFile?) {
 fn main() -> u8 {
   options = cli.read<Options>("guardband") catch e { return cli.report(e) }
   var dialog = Dialog.open()
-  var (review, file) = begin(options, edit dialog) catch e {
+  var (review, file) = failure.worded(() => begin(options, edit dialog)) catch e {
     return io.report(2, "guardband: {system.unquoted_line(e.message)}")
   }
 
