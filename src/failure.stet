@@ -1,6 +1,6 @@
 // Why the program can't start, or can't save, in words for the engineer.
 import io
-import ./inputs { Invalid }
+import ./sheet { Invalid }
 
 // The message names the file, and the line, if one is at fault.
 pub data Failed { message: Text }

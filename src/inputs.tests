@@ -1,3 +1,4 @@
+import csv
 import decimal
 import ./helpers/samples { between, spec_of, study_of }
 

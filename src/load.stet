@@ -2,6 +2,7 @@
 import io
 import ./failure { Failed }
 import ./inputs
+import ./sheet { Invalid }
 import ./study { Part, Study }
 import ./value { Digits }
 
@@ -26,7 +27,7 @@ pub fn study(specs_file: Path, gauge_file: Path, lot_files: [Path], digits: Digi
   Study { specs, parts, digits }
 }
 
-fn parse_file<T: Owned>(path: Path, parse: fn(Str) -> T fails inputs.Invalid) -> T {
+fn parse_file<T: Owned>(path: Path, parse: fn(Str) -> T fails Invalid) -> T {
   text = io.read_text(path)
   parse(text) catch e { fail Failed.in_file(path, e) }
 }
