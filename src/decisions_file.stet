@@ -1,11 +1,10 @@
 // The file that keeps the decisions. The program writes no other.
 import file_changes { Snapshot }
 import io
+import ./decisions_format
 import ./failure { Failed }
-import ./inputs
 import ./limits { Spec }
 import ./review { Decision }
-import ./saved
 
 // The umask decides who may read a new file, since it's meant to be passed on to the tester.
 const new_file_mode = 0o666
@@ -30,7 +29,7 @@ pub fn DecisionsFile.open(path: Path) -> DecisionsFile {
 pub fn DecisionsFile.rows(self) -> Map<Text, Decision> {
   bytes = @seen.bytes else return Map()
   text = bytes.utf8() else fail io.error(@path, :not_utf8)
-  inputs.read_decisions(text) catch e { fail Failed.in_file(@path, e) }
+  decisions_format.read(text) catch e { fail Failed.in_file(@path, e) }
 }
 
 // Replaces the whole file, so that a crash leaves the old one or the new one.
@@ -49,7 +48,7 @@ pub fn DecisionsFile.save(edit self, specs: [Spec], decisions: [Decision]) {
   // It never reports a save that didn't happen.
   claim if succeeds {
     any Snapshot.replace_if_unchanged(_, _, contents, _) returned _ {
-      contents == saved.written(specs, decisions).bytes and @seen.bytes == contents
+      contents == decisions_format.written(specs, decisions).bytes and @seen.bytes == contents
     }
   }
 
@@ -57,7 +56,7 @@ pub fn DecisionsFile.save(edit self, specs: [Spec], decisions: [Decision]) {
   // write.
   if file_changes.snapshot(@path).bytes != @seen.bytes { fail io.error(@path, :changed) }
 
-  contents = saved.written(specs, decisions).into_bytes()
+  contents = decisions_format.written(specs, decisions).into_bytes()
   @seen.replace_if_unchanged(@path, contents, new_file_mode) catch e {
     is_as_saved = e.reason is :changed or (@undo(contents) catch _ { false })
     if is_as_saved { fail e }

@@ -1,7 +1,5 @@
-// The formats of the gauge study, the specs, the lots and the decisions.
-import ./limits { Guardband, Limits, Spec }
-import ./review { Decision }
-import ./saved
+// The formats of the gauge study, the specs and the lots.
+import ./limits { Guardband, Spec }
 import ./sheet { Invalid, Row, Sheet }
 import ./study { Part }
 import ./value { figure_form, rounded_form }
@@ -75,36 +73,6 @@ pub fn read_parts(text: Str, specs: [Spec]) -> List<Part> {
 
   if parts.is_empty() { fail Invalid { message: "there are no parts" } }
   parts
-}
-
-// Reads each test's row, in the file's order. The file is going to be replaced, so one that has
-// any other headings is refused.
-pub fn read_decisions(text: Str) -> Map<Text, Decision> {
-  if sheet.is_empty(text) { return Map() }
-
-  file = Sheet.open_any_case(text)
-  if file.headings != saved.headings {
-    fail file.invalid_headings("a decisions file has the headings {saved.headings.join(",")}")
-  }
-
-  by_test(file, saved_decision)
-}
-
-fn saved_decision(name: Str, row: Row) -> Decision {
-  match row.cell(row.column("decision")) {
-    "undecided" => :undecided
-    "accepted" => {
-      lower = row.number(row.column("lower"), figure_form, value.read_accepted)
-      upper = row.number(row.column("upper"), figure_form, value.read_accepted)
-      :accepted(Limits { lower, upper }, unit(row))
-    }
-    "set aside" => {
-      note = row.one_line(row.column("note"))
-      if note.is_empty() { fail row.invalid("{name} is set aside with no note") }
-      :set_aside(note)
-    }
-    else => fail row.invalid_cell(row.column("decision"), "accepted, set aside or undecided")
-  }
 }
 
 // Reads a file that has one row for each test, in the file's order. `read` gets the test's name.

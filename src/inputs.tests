@@ -1,6 +1,10 @@
 import csv
 import decimal
-import ./helpers/samples { between, spec_of, study_of }
+import ./decisions_format
+import ./helpers/problems { problem }
+import ./helpers/samples { spec_of, study_of }
+import ./helpers/studies { heading_row }
+import ./review { Decision }
 
 fn gauge() -> Map<Text, GaugeRow> {
   read_guardbands("test,repeatability\nA,0.5\nB,0\nUNUSED,1\n")
@@ -10,24 +14,11 @@ fn two_specs() -> List<Spec> {
   [spec_of("A", "1", "9", "0.5"), spec_of("B", "", "3e-6", "0")]
 }
 
-fn gauge_problem(rows: Str) -> Text {
-  _ = read_guardbands("test,repeatability\n{rows}") catch e { return described(e) }
-  "none"
-}
+fn gauge_problem(rows: Str) -> Text { problem(() => read_guardbands("test,repeatability\n{rows}")) }
 
-fn spec_problem(rows: Str) -> Text {
-  _ = read_specs("test,min,max\n{rows}", gauge()) catch e { return described(e) }
-  "none"
-}
+fn spec_problem(rows: Str) -> Text { problem(() => read_specs("test,min,max\n{rows}", gauge())) }
 
-fn lot_problem(text: Str) -> Text {
-  _ = read_parts(text, two_specs()) catch e { return described(e) }
-  "none"
-}
-
-fn described(e: Invalid) -> Text {
-  if e.line is some(line) { "{line}: {e.message}" } else { e.message }
-}
+fn lot_problem(text: Str) -> Text { problem(() => read_parts(text, two_specs())) }
 
 test "specs are read as a spreadsheet saves them" {
   text = "\u{feff}Max, Test ,MIN,Owner\r\n9, A ,1,\"Lee, J\"\r\n,,,\r\n3E-06,B,,\r\n"
@@ -262,66 +253,6 @@ test "a damaged file is read or refused, and never panics" (position: u16, new_b
   _ = read_parts(text, two_specs()) catch _ {}
 }
 
-const decision_headings = "test,decision,lower,upper,unit,note"
-
-fn decisions_problem(text: Str) -> Text {
-  _ = read_decisions(text) catch e { return described(e) }
-  "none"
-}
-
-fn row_problem(rows: Str) -> Text { decisions_problem("{decision_headings}\n{rows}") }
-
-test "only the cells that belong to a row's decision are read" {
-  rows = read_decisions("""
-    \u{feff}Test, Decision ,lower,upper,unit,NOTE\r
-    C, accepted ,5e-1, 2.30," mV\r\n rms",ignored\r
-    ,,,,,\r
-    A,set aside,tbd,,V,"  ask \n design"\r
-    B,undecided,low,high,V,ignored
-    """)
-  expect rows.keys() == ["C", "A", "B"]
-  expect rows.values()
-    == [:accepted(between("0.5", "2.3"), "mV rms"), :set_aside("ask design"), :undecided]
-}
-
-test "an empty decisions file has no decisions" {
-  expect read_decisions(each("", "\n", "\u{feff}", " \r\n", "\r", ",,,,,", decision_headings))
-    .is_empty()
-}
-
-test "a decisions file with any other headings is refused" {
-  headings = each(
-    "part,A,B",
-    "test,decision,lower,upper,unit",
-    "test,decision,lower,upper,unit,note,owner",
-    "test,decision,upper,lower,unit,note",
-    "test,decision,lower,upper,units,note",
-    ",,,,,note",
-  )
-  expect decisions_problem(headings) == "1: a decisions file has the headings {decision_headings}"
-}
-
-test "a bad decision is refused" {
-  expect row_problem("A,undecided,,,,\n A ,undecided,,,,") == "3: A is listed twice"
-  expect row_problem(",undecided,,,,") == "2: the test has no name"
-  expect row_problem("A,accepted,1,2") == "2: {csv.ErrorKind.wrong_cell_count.message()}"
-  expect row_problem("A,set aside,,,,\"cut") == "2: {csv.ErrorKind.unclosed_quote.message()}"
-  expect row_problem("A,set aside,1,2,V, ") == "2: A is set aside with no note"
-
-  word = each("", "Accepted", "aside")
-  expect row_problem("A,{word},1,2,,")
-    == "2: decision is \"{word}\", which isn't accepted, set aside or undecided"
-}
-
-test "an accepted limit is never rounded or guessed" {
-  too_large = "2000000000000000.000000000000000000001"
-  cell: Str = each("tbd", "none", "1e-22", too_large, "-{too_large}", "9.9e37")
-  expect row_problem("A,accepted,{cell},,,")
-    == "2: lower is \"{cell}\", which isn't {value.figure_form}"
-  expect row_problem("A,accepted,,{cell},,")
-    == "2: upper is \"{cell}\", which isn't {value.figure_form}"
-}
-
 const blank_cells: List<Text> = ["", " ", "\t", "\u{a0}", `""`, "\" \n\""]
 
 type BlankCell = Int where 0 <= it < 6
@@ -354,10 +285,10 @@ test "blank rows change nothing that's read from any file, wherever they are" (
   expect read_specs(with_blanks("test,min,max\nA,1,9\nB,,3e-6", blanks), gauge()) == two_specs()
   expect read_parts(with_blanks("A,B\n5,2e-6\n7,", blanks), two_specs())
     == study_of(two_specs(), ["5,2e-6", "7,"]).parts
-  expect read_decisions(with_blanks("{decision_headings}\nA,set aside,,,,later", blanks)).get("A")
+  expect decisions_format.read(with_blanks("{heading_row}A,set aside,,,,later", blanks)).get("A")
     == Decision.set_aside("later")
 
-  expect read_decisions(with_blanks("", blanks)).is_empty()
+  expect decisions_format.read(with_blanks("", blanks)).is_empty()
   expect lot_problem(with_blanks("", blanks)) == lot_problem("")
 }
 
@@ -366,6 +297,6 @@ test "line numbers count the blank rows above the headings" (blanks: List<BlankR
   line = top.count("\n") + 1
   expect lot_problem("{top}A,B,B") == "{line}: two columns are named B"
   expect lot_problem("{top}A,B\n1,nan") == "{line + 1}: B is \"nan\", which isn't a number"
-  expect decisions_problem("{top},x")
-    == "{line}: a decisions file has the headings {decision_headings}"
+  expect problem(() => decisions_format.read("{top},x"))
+    == "{line}: a decisions file has the headings {heading_row.trim()}"
 }

@@ -7,15 +7,6 @@ import ./study { Loss, Study, Yield, is_within_all }
 // a run in which the test has no unit.
 pub type Decision = undecided | accepted(Limits, unit: Text) | set_aside(note: Text)
 
-// The decisions file has these words too, so files that were saved depend on them.
-pub fn Decision.word(self) -> Str {
-  match self {
-    :undecided => "undecided"
-    :accepted(_, _) => "accepted"
-    :set_aside(_) => "set aside"
-  }
-}
-
 pub fn Decision.note(self) -> Text {
   if self is :set_aside(note) { note } else { "" }
 }

@@ -1,9 +1,6 @@
-// The decisions as they're kept in a file, and which of them still hold. It uses no ports.
-import csv
+// Which saved decisions still hold. It uses no ports.
 import ./limits { Refusal, Spec, is_acceptable }
 import ./review { Decision }
-
-pub const headings: List<Text> = ["test", "decision", "lower", "upper", "unit", "note"]
 
 // A saved decision that no longer holds.
 pub data Lapsed { name: Text, reason: Reason }
@@ -12,28 +9,6 @@ pub type Reason =
   | not_in_specs
   | other_unit(accepted_in: Text, target: Spec)
   | refused(Refusal, target: Spec)
-
-// The whole file, with a row for every test.
-pub fn written(specs: [Spec], decisions: [Decision]) -> Text {
-  require decisions.size == specs.size
-
-  var out = csv.Writer.for_programs(',', line_ending: :lf)
-  out.write_row(headings)
-  for test, target in specs {
-    decision = decisions[test]
-    limits = decision.limits_in_force(target)
-    out.write_row([
-      target.name,
-      decision.word(),
-      limits.lower?.text() else "",
-      limits.upper?.text() else "",
-      decision.unit_in_force(target),
-      decision.note(),
-    ])
-  }
-
-  out.take_text()
-}
 
 pub spec fn holds_for(row: Decision, target: Spec) -> Bool {
   :accepted(limits, unit) = row else return true

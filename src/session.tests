@@ -1,7 +1,7 @@
 import server/scenarios { run_command }
+import ./decisions_format
 import ./helpers/samples { between, spec_of, study_of, three_tests }
 import ./helpers/tool { study_files, with_study }
-import ./inputs
 
 fn start() -> Session { Session(Review(three_tests())) }
 
@@ -119,7 +119,7 @@ test "the opening lists the ten costliest tests" {
 
 fn resume(rows: Str) -> Session {
   file = "test,decision,lower,upper,unit,note\n{rows}"
-  Session(Review.resume(three_tests(), inputs.read_decisions(file)))
+  Session(Review.resume(three_tests(), decisions_format.read(file)))
 }
 
 test "a resumed session starts at the highest ranked undecided test, or else at the top" {

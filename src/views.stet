@@ -2,6 +2,7 @@
 import decimal
 import unicode
 import ./commands { Verb }
+import ./decisions_format { word }
 import ./limits { Limits, Refusal, Spec }
 import ./review { Review, Totals }
 import ./saved { Lapsed }
@@ -28,7 +29,7 @@ pub fn ranking(review: Review, max_rows: Size) -> Text {
       loss.lost.with_commas(),
       percent(review.study.yield_at(loss.test, target.limits())),
       percent(review.study.yield_at(loss.test, review.study.proposed(loss.test))),
-      review.decisions[loss.test].word(),
+      word(review.decisions[loss.test]),
     ])
   }
 
@@ -170,7 +171,7 @@ fn decision_row(review: Review, test: Size) -> List<Text> {
   now = review.study.yield_at(test, limits)
   [
     target.name,
-    review.decisions[test].word(),
+    word(review.decisions[test]),
     side(limits.lower),
     side(limits.upper),
     target.unit,

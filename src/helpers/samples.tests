@@ -37,3 +37,11 @@ pub fn three_tests() -> Study {
     ["5,5,5", "5,9,1", "5,5,9", "5,,10", "11,,"],
   )
 }
+
+pub fn specs_in_units() -> List<Spec> {
+  [
+    Spec { ..spec_of("VREF", "1.188", "1.212", "8e-4"), unit: "V" },
+    Spec { ..spec_of("IDD", "", "2.50", "0.2"), unit: "uA" },
+    Spec { ..spec_of("GAIN", "58", "", "1"), unit: "dB" },
+  ]
+}
