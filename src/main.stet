@@ -12,59 +12,33 @@ import ./resuming { resume }
 import ./review { Review }
 import ./saving { save_and_decide }
 import ./session { Session }
-import ./views
 
-// Limits are accepted only if the latest question was about that test and those limits, and was
-// answered yes.
-claim before Review.accept(review, test, limits) {
-  last Dialog.confirm(_, question) returned true
-    and question == views.question(review, test, limits)
-}
+// NOTES.md's rules on Confirmation, Saving and Resuming are each claimed on one function. The
+// claims here leave no way around those functions.
 
-// One yes never serves twice: there has been a new question since each earlier acceptance.
-claim before Review.accept(_, _, _) {
-  after Review.accept(_, _, _) returned _ { Dialog.confirm called }
-}
+// Confirmation is claimed on `converse`.
+claim never uses Review.accept except [converse]
+claim never uses Session.run except [converse]
+claim never uses save_and_decide except [converse]
 
-// They're the limits that the latest line asked for.
-claim before Review.accept(review, test, limits) {
-  last Dialog.read_command(_, _, _) returned some(line)
-    and last Session.run(_, typed) returned :confirm(_, choice)
-    and typed == line
-    and choice.is_for(test, :accepted(limits, review.study.specs[test].unit))
-}
-
-// Decisions only come back, are made and are saved in the functions whose claims say when.
-claim never uses Review.resume except [resume]
+// Saving is claimed on `save_and_decide`.
 claim never uses Session.decide except [save_and_decide]
 claim never uses DecisionsFile.save except [resume, save_and_decide]
 claim never uses files except [files.read, DecisionsFile.save]
 
-// A decision is only saved or made if the latest line asked for it, and limits only after a yes.
-claim before save_and_decide(_, _, choice) {
-  last Session.run(_, _) returned reply and match reply {
-    :decide(asked) => asked == choice and choice.decision is not :accepted(_, _)
-    :confirm(question, asked) =>
-      asked == choice and last Dialog.confirm(_, answered) returned true and answered == question
-    :say(_) | :finish => false
-  }
-}
+// Resuming is claimed on `resume`.
+claim never uses Review.resume except [resume]
 
-// With --decisions, the review is given a file.
+// With --decisions, the review is given a file, so Saving applies.
 claim before converse(_, _, file) {
   every cli.read<Options>(_, _, _, _, _) returned options {
     (file is none) == (options.decisions is none)
   }
 }
 
-// It then starts from what was resumed, or else its first save would lose that.
+// It then starts from what was resumed, or else its first save would break Resuming.
 claim before converse(session, _, file) {
   file is none or last resume returned review and review == session.review
-}
-
-// No line is carried out twice, which for `aside` would decide a second test.
-claim before Session.run(_, _) {
-  after Session.run(_, _) returned _ { Dialog.read_command called }
 }
 
 fn begin(options: Options, edit dialog: Dialog) -> (Review, DecisionsFile?) {

@@ -7,7 +7,8 @@ import ./saved { Lapsed }
 import ./study { Study }
 import ./views
 
-// Brings back the file's decisions, and writes it for the first time.
+// Brings back the file's decisions, and writes it for the first time. The claims here and in
+// saved.stet give what's proved of NOTES.md's rule on Resuming.
 pub fn resume(take study: Study, edit file: DecisionsFile, edit dialog: Dialog) -> Review {
   // Nothing is written unless every saved decision is kept, or the engineer agreed to drop it.
   claim before DecisionsFile.save(_, specs, decisions) {

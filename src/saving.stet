@@ -5,7 +5,8 @@ import ./review { Review }
 import ./session { Choice, Session }
 
 // Returns the reply. A decision is only made once it has been saved, so a failure has nothing to
-// undo.
+// undo. The claims here and on `DecisionsFile.save` give what's proved of NOTES.md's rule on
+// Saving.
 pub fn save_and_decide(edit session: Session, edit file: DecisionsFile?, choice: Choice) -> Text {
   require choice.test < session.review.decisions.size
   proved require session.allows(choice)
@@ -18,11 +19,13 @@ pub fn save_and_decide(edit session: Session, edit file: DecisionsFile?, choice:
     session.review.is_only_change(old session.review, choice.test, choice.decision)
   }
 
+  // `converse` relies on this to show that no yes is lost.
   claim if choice.decision is :accepted(_, _) {
     Review.accept returned _ or DecisionsFile.save failed _
   }
 
-  // What's saved is exactly the decisions that the engineer is then left with.
+  // What's saved is exactly the decisions that the engineer is then left with, and it's saved
+  // first.
   claim every DecisionsFile.save(_, specs, decisions) returned _ {
     specs == session.review.study.specs and decisions == session.review.decisions
   }
