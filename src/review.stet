@@ -41,7 +41,7 @@ pub type Review {
       @study.specs[test].unit is "" or @study.specs[test].unit == unit
     }
   }
-  // Only `accept` accepts limits, so main's rules about calling it and `resume` cover them all.
+  // Only `accept` accepts limits, so the claims on calls of it and of `resume` cover them all.
   claim every method except [accept] {
     every test, decision in @decisions {
       if decision is :accepted(_, _) { (old @decisions).get(test) == decision }
@@ -62,9 +62,8 @@ pub fn Review.resume(take study: Study, rows: Map<Text, Decision>) -> Review {
   claim result.study == old study
   claim result.decisions == saved.resumed(result.study.specs, rows)
 
-  ranking = study.ranking()
   decisions = saved.resumed(study.specs, rows)
-  Review { study, ranking, decisions }
+  Review { ..Review(study), decisions }
 }
 
 // Fails with a Refusal if the guardband doesn't allow these limits.

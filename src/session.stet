@@ -69,19 +69,13 @@ pub fn Session.decide(edit self, choice: Choice) -> Text {
   proved require @allows(choice)
   claim Review.accept never failed
   claim if choice.decision is :accepted(_, _) { Review.accept returned _ }
+
+  // This test gets the decision, and no other test's changes.
   claim @review.is_only_change(old @review, choice.test, choice.decision)
   claim if choice.decision is :undecided {
     @current == choice.test
   } else {
     @has_moved_on_from(choice.test)
-  }
-
-  // Whatever was typed, the engineer never finds that a second decision has changed too.
-  claim every test, decision in @review.decisions {
-    every other in 0..test {
-      decision == (old @review).decisions[test]
-        or @review.decisions[other] == (old @review).decisions[other]
-    }
   }
 
   test = choice.test
