@@ -5,6 +5,7 @@ import ./inputs
 import ./limits { Limits, Spec }
 import ./review { Decision }
 import ./sheet { Row, Sheet }
+import ./units { Unit }
 import ./value { figure_form }
 
 const headings: List<Text> = ["test", "decision", "lower", "upper", "unit", "note"]
@@ -38,7 +39,7 @@ pub fn written(specs: [Spec], decisions: [Decision]) -> Text {
       word(decision),
       limits.lower?.text() else "",
       limits.upper?.text() else "",
-      decision.unit_in_force(target),
+      decision.unit_in_force(target) else "",
       decision.note(),
     ])
   }
@@ -66,7 +67,7 @@ fn read_decision(name: Str, row: Row) -> Decision {
     some(:accepted) => {
       lower = row.number(row.column("lower"), figure_form, value.read_accepted)
       upper = row.number(row.column("upper"), figure_form, value.read_accepted)
-      :accepted(Limits { lower, upper }, row.one_line(row.column("unit")))
+      :accepted(Limits { lower, upper }, Unit.of(row.one_line(row.column("unit"))))
     }
     some(:set_aside) => {
       note = row.one_line(row.column("note"))

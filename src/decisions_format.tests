@@ -27,7 +27,7 @@ test "the largest and smallest proposed limits read back" {
   figure = each("999999999999999.999999999999999999999", "1e-21")
   target = each(spec_of("A", figure, "", figure), spec_of("A", "", "-{figure}", figure))
   digits: Digits? = each(none, 1, 15)
-  accepted = Decision.accepted(target.proposed(digits), "")
+  accepted = Decision.accepted(target.proposed(digits), none)
   expect read_back(target, accepted) == accepted
 }
 

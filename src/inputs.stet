@@ -2,10 +2,11 @@
 import ./limits { Guardband, Spec }
 import ./sheet { Invalid, Row, Sheet }
 import ./study { Part }
+import ./units { Unit }
 import ./value { figure_form, rounded_form }
 
-// One test's row in the gauge study. `unit` is empty if the row gives none.
-pub data GaugeRow { guardband: Guardband, unit: Text }
+// One test's row in the gauge study.
+pub data GaugeRow { guardband: Guardband, unit: Unit? }
 
 // Reads the columns test and repeatability, and unit if there is one.
 pub fn read_guardbands(text: Str) -> Map<Text, GaugeRow> {
@@ -21,7 +22,7 @@ pub fn read_specs(text: Str, guardbands: Map<Text, GaugeRow>) -> List<Spec> {
     not result.is_empty() and every target in result {
       guardbands.get(target.name) is some(gauged)
         and target.guardband == gauged.guardband
-        and (target.unit == gauged.unit or gauged.unit == "")
+        and (target.unit == gauged.unit or gauged.unit is none)
     }
   }
 
@@ -43,15 +44,13 @@ fn read_spec(name: Str, row: Row, guardbands: Map<Text, GaugeRow>) -> Spec {
   gauged =
     guardbands.get(name) else fail row.invalid("the gauge study has no repeatability for {name}")
   spec_unit = unit(row)
-  if not spec_unit.is_empty() and not gauged.unit.is_empty() and spec_unit != gauged.unit {
-    fail row.invalid(
-      "{name} is in \"{spec_unit}\", but the gauge study has it in \"{gauged.unit}\""
-    )
+  if units.clash(spec_unit, gauged.unit) is some((in_specs, in_gauge)) {
+    fail row.invalid("{name} is in \"{in_specs}\", but the gauge study has it in \"{in_gauge}\"")
   }
 
   Spec {
     name,
-    unit: if spec_unit.is_empty() { gauged.unit } else { spec_unit },
+    unit: spec_unit else gauged.unit,
     min: minimum,
     max: maximum,
     guardband: gauged.guardband,
@@ -112,7 +111,7 @@ fn guardband(row: Row) -> Guardband {
 }
 
 // A file that has both headings keeps its units under `unit`, even where that cell is empty.
-fn unit(row: Row) -> Text {
-  column = row.sheet.optional_column("unit") else row.sheet.optional_column("units") else return ""
-  row.one_line(column)
+fn unit(row: Row) -> Unit? {
+  column = row.sheet.optional_column("unit") else row.sheet.optional_column("units")
+  Unit.of(row.one_line(try column))
 }

@@ -129,12 +129,18 @@ const unit_cells: List<List<Text>> = [
   ["\u{b5}A"],
 ]
 
-type Unit = Int where 0 <= it < 8
+type UnitIndex = Int where 0 <= it < 8
 
 // A test's row in the gauge study, and in the specs if it has a `spec_unit`.
-data Gauged { gauge_unit: Unit, spec_unit: Unit?, spacing: u8 }
+data Gauged { gauge_unit: UnitIndex, spec_unit: UnitIndex?, spacing: u8 }
 
-fn unit_cell(unit: Unit, spacing: Int) -> Text { unit_cells[unit][spacing % unit_cells[unit].size] }
+fn unit_cell(unit: UnitIndex, spacing: Int) -> Text {
+  unit_cells[unit][spacing % unit_cells[unit].size]
+}
+
+fn unit_as_read(unit: UnitIndex) -> Unit? {
+  if unit == 0 { none } else { unit_cell(unit, 0) }
+}
 
 test "a study loads only if its units agree, with each guardband from its own row" (
   first: Gauged,
@@ -151,7 +157,7 @@ test "a study loads only if its units agree, with each guardband from its own ro
     spec_unit = test.spec_unit else continue
     specs_file.write_row(["T{at}", "0", "9", unit_cell(spec_unit, Int(test.spacing) + 1)])
     unit = if spec_unit > 0 or heading == "remark" { spec_unit } else { test.gauge_unit }
-    expected.push(Spec { ..spec_of("T{at}", "0", "9", "{at}"), unit: unit_cell(unit, 0) })
+    expected.push(Spec { ..spec_of("T{at}", "0", "9", "{at}"), unit: unit_as_read(unit) })
     if heading != "remark"
         and spec_unit > 0
         and test.gauge_unit > 0
@@ -183,7 +189,7 @@ table UnitHeading | written: Str | rank: Int {
   uom             | "uom"        | 0
 }
 
-type UnitColumns = List<(UnitHeading, Unit)> where it.size <= 3
+type UnitColumns = List<(UnitHeading, UnitIndex)> where it.size <= 3
 
 test "the specs and the gauge study both take their unit from the right column" (
   columns: UnitColumns,
@@ -201,8 +207,8 @@ test "the specs and the gauge study both take their unit from the right column" 
     expect read_guardbands(file) fails Invalid { line: some(1), .. }
     expect read_specs(file, gauge()) fails Invalid { line: some(1), .. }
   } else {
-    expected = unit_cell(best.first()?.1 else 0, 0)
-    expect read_guardbands(file).get("A")?.unit == expected
+    expected = unit_as_read(best.first()?.1 else 0)
+    expect read_guardbands(file).get("A") is some(gauged) and gauged.unit == expected
     expect read_specs(file, gauge())[0].unit == expected
   }
 }

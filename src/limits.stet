@@ -1,4 +1,5 @@
 // A test's spec, its guardbanded limits, and the rule for which limits may be accepted.
+import ./units { Unit }
 import ./value { Digits, Figure, Value }
 
 // A side that's none has no limit.
@@ -6,9 +7,9 @@ pub data Limits { lower: Value?, upper: Value? }
 
 pub type Guardband = Figure where it >= 0
 
-// One test. A one-sided spec has no `min` or no `max`. `unit` is empty if neither the specs nor
+// One test. A one-sided spec has no `min` or no `max`. `unit` is none if neither the specs nor
 // the gauge study gives one.
-pub data Spec { name: Text, unit: Text = "", min: Figure?, max: Figure?, guardband: Guardband }
+pub data Spec { name: Text, unit: Unit? = none, min: Figure?, max: Figure?, guardband: Guardband }
 
 // Why some limits can't be accepted. The values are the allowed bounds.
 pub type Refusal =

@@ -2,10 +2,11 @@
 import ./limits { Limits, Spec, is_acceptable }
 import ./saved
 import ./study { Loss, Study, Yield, is_within_all }
+import ./units { Unit }
 
-// `unit` is the one that the limits were accepted in, or empty if no run has given one. It outlasts
+// `unit` is the one that the limits were accepted in, or none if no run has given one. It outlasts
 // a run in which the test has no unit.
-pub type Decision = undecided | accepted(Limits, unit: Text) | set_aside(note: Text)
+pub type Decision = undecided | accepted(Limits, unit: Unit?) | set_aside(note: Text)
 
 pub fn Decision.note(self) -> Text {
   if self is :set_aside(note) { note } else { "" }
@@ -19,7 +20,7 @@ pub fn Decision.limits_in_force(self, target: Spec) -> Limits {
   }
 }
 
-pub fn Decision.unit_in_force(self, target: Spec) -> Text {
+pub fn Decision.unit_in_force(self, target: Spec) -> Unit? {
   if self is :accepted(_, unit) { unit } else { target.unit }
 }
 
@@ -38,7 +39,7 @@ pub type Review {
   // Nor is one ever in another unit than its test's.
   claim every test, decision in @decisions {
     if decision is :accepted(_, unit) {
-      @study.specs[test].unit is "" or @study.specs[test].unit == unit
+      @study.specs[test].unit is none or @study.specs[test].unit == unit
     }
   }
   // Only `accept` accepts limits, so the claims on calls of it and of `resume` cover them all.

@@ -9,7 +9,7 @@ test "a refused limit leaves the earlier decision in place" {
   var review = Review(three_tests())
   review.accept(vout, between("3", "7"))
   expect review.accept(vout, between("1.9", "7")) fails Refusal.lower_too_wide(_)
-  expect review.decisions[vout] == :accepted(between("3", "7"), "")
+  expect review.decisions[vout] == :accepted(between("3", "7"), none)
 }
 
 test "only accepted limits change the total" {

@@ -1,31 +1,32 @@
 // Which saved decisions still hold. It uses no ports.
 import ./limits { Refusal, Spec, is_acceptable }
 import ./review { Decision }
+import ./units { Unit }
 
 // A saved decision that no longer holds.
 pub data Lapsed { name: Text, reason: Reason }
 
 pub type Reason =
   | not_in_specs
-  | other_unit(accepted_in: Text, target: Spec)
+  | other_unit(accepted_in: Unit, now_in: Unit)
   | refused(Refusal, target: Spec)
 
 pub spec fn holds_for(row: Decision, target: Spec) -> Bool {
   :accepted(limits, unit) = row else return true
-  is_acceptable(limits, target) and (unit == target.unit or unit == "" or target.unit == "")
+  is_acceptable(limits, target) and (unit == target.unit or unit is none or target.unit is none)
 }
 
 // It's the decision that was saved, though limits that had no unit may have gained one.
 pub spec fn is_kept(row: Decision, now: Decision) -> Bool {
-  now == row or (row is :accepted(limits, "") and now is :accepted(kept, _) and kept == limits)
+  now == row or (row is :accepted(limits, none) and now is :accepted(kept, _) and kept == limits)
 }
 
 fn objection(row: Decision, target: Spec) -> Reason? {
   claim (result is none) == holds_for(row, target)
 
   :accepted(limits, unit) = row else return none
-  if not unit.is_empty() and not target.unit.is_empty() and unit != target.unit {
-    return :other_unit(unit, target)
+  if units.clash(unit, target.unit) is some((accepted_in, now_in)) {
+    return :other_unit(accepted_in, now_in)
   }
 
   :refused(try target.refusal(limits), target)
@@ -44,7 +45,7 @@ pub fn resumed(specs: [Spec], rows: Map<Text, Decision>) -> List<Decision> {
 
   // Limits that were saved with no unit take today's.
   claim every test, target in specs {
-    if rows.get(target.name) is some(:accepted(_, "")) and result[test] is :accepted(_, unit) {
+    if rows.get(target.name) is some(:accepted(_, none)) and result[test] is :accepted(_, unit) {
       unit == target.unit
     }
   }
@@ -52,7 +53,7 @@ pub fn resumed(specs: [Spec], rows: Map<Text, Decision>) -> List<Decision> {
   specs.map(target => {
     row = rows.get(target.name) else return Decision.undecided
     if objection(row, target) is not none { return :undecided }
-    if row is :accepted(limits, "") { :accepted(limits, target.unit) } else { row }
+    if row is :accepted(limits, none) { :accepted(limits, target.unit) } else { row }
   })
 }
 

@@ -48,7 +48,7 @@ test "accepting shows the cost, and then moves on" {
   expect session.confirm("accept vref")
     == "Accept VREF from 1 to 9, for a yield of 80.00% (0.00 pts)?"
   expect session.review.decisions
-    == [:accepted(between("1", "9"), ""), :undecided, :accepted(between("2", "8"), "")]
+    == [:accepted(between("1", "9"), none), :undecided, :accepted(between("2", "8"), none)]
 }
 
 test "a limit that's too wide is refused with the allowed bound" {
@@ -65,10 +65,10 @@ test "a limit that's too wide is refused with the allowed bound" {
 test "typing one limit keeps the other as proposed, or as accepted" {
   var session = start()
   _ = session.confirm("lower 3")
-  expect session.review.decisions[2] == :accepted(between("3", "8"), "")
+  expect session.review.decisions[2] == :accepted(between("3", "8"), none)
   expect session.say("show VOUT").contains("  Accepted      3      8      1/5  20.00%  -60.00 pts")
   _ = session.confirm("upper 7")
-  expect session.review.decisions[2] == :accepted(between("3", "7"), "")
+  expect session.review.decisions[2] == :accepted(between("3", "7"), none)
 }
 
 test "a test can be set aside, and reopened" {

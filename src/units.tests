@@ -245,7 +245,7 @@ test "a limit keeps its saved unit if the decision that would replace it can't b
   })
 }
 
-type Unit = uA | nA
+type Scale = uA | nA
 
 table Step | typed: Str {
   accept   | "accept\ny\n"
@@ -257,7 +257,7 @@ table Step | typed: Str {
 }
 
 // One run on a study of one test. `drops` is the answer if the saved limit no longer holds.
-data Run { unit: Unit, in_specs: Bool, in_gauge: Bool, drops: Bool, steps: Steps }
+data Run { unit: Scale, in_specs: Bool, in_gauge: Bool, drops: Bool, steps: Steps }
 type Steps = List<Step> where it.size <= 2
 type Runs = List<Run> where it.size <= 6
 
@@ -306,7 +306,7 @@ fn expect_run(run: Run, edit decided: Decided) {
 
   result = run_command(with_decisions, input: input)
   expect result.exit_code == 0 and result.stdout.starts_with(opening)
-  expect Unit.all.any(unit => result.stdout.contains(unit.name)) == (today != "")
+  expect Scale.all.any(unit => result.stdout.contains(unit.name)) == (today != "")
 
   row = match decided {
     :nothing => "undecided,,10,{today},"

@@ -7,6 +7,7 @@ import ./limits { Limits, Refusal, Spec }
 import ./review { Review, Totals }
 import ./saved { Lapsed }
 import ./study { Yield }
+import ./units { Unit }
 import ./value { Value }
 
 // It's printed first, so any decisions that the review has were resumed.
@@ -111,8 +112,8 @@ fn why_refused(target: Spec, reason: Refusal) -> Text {
 pub fn no_longer_holds(lapsed: Lapsed) -> Text {
   why = match lapsed.reason {
     :not_in_specs => "{lapsed.name} isn't in the specs"
-    :other_unit(accepted_in, target) =>
-      "{lapsed.name} was accepted in {accepted_in}, but its spec is in {target.unit}"
+    :other_unit(accepted_in, now_in) =>
+      "{lapsed.name} was accepted in {accepted_in}, but its spec is in {now_in}"
     :refused(reason, target) => why_refused(target, reason)
   }
 
@@ -174,7 +175,7 @@ fn decision_row(review: Review, test: Size) -> List<Text> {
     word(review.decisions[test]),
     side(limits.lower),
     side(limits.upper),
-    target.unit,
+    target.unit else "",
     percent(at_spec),
     percent(now),
     change(at_spec, now),
@@ -192,7 +193,7 @@ fn columns(rows: [List<Text>], alignments: [unicode.Align]) -> Text {
 
 fn side(limit: Value?) -> Text { limit?.text() else "none" }
 
-fn range(limits: Limits, unit: Str) -> Text {
+fn range(limits: Limits, unit: Unit?) -> Text {
   match (limits.lower, limits.upper) {
     (some(lower), some(upper)) => "from {lower.text()} to {with_unit(upper, unit)}"
     (some(lower), none) => "from {with_unit(lower, unit)} up"
@@ -201,7 +202,9 @@ fn range(limits: Limits, unit: Str) -> Text {
   }
 }
 
-fn with_unit(amount: Value, unit: Str) -> Text { "{amount.text()} {unit}".trim_end() }
+fn with_unit(amount: Value, unit: Unit?) -> Text {
+  if unit is some(name) { "{amount.text()} {name}" } else { amount.text() }
+}
 
 fn fraction(measured: Yield) -> Text {
   "{measured.passing.with_commas()}/{measured.parts.with_commas()}"
