@@ -107,7 +107,7 @@ fn guardband(row: Row) -> Guardband {
   // This comes before the rounding, which takes a tiny negative number to 0.
   if repeatability < 0 { fail row.invalid("repeatability is negative") }
 
-  Guardband(repeatability.rounded_up() else fail row.invalid_cell(column, rounded_form))
+  Guardband(repeatability.ceiling_figure() else fail row.invalid_cell(column, rounded_form))
 }
 
 // A file that has both headings keeps its units under `unit`, even where that cell is empty.
