@@ -114,6 +114,17 @@ test "a terminal that can't edit lines still reads them" with scenarios {
   })
 }
 
+test "without line editing, a long answer or note is taken as it was typed" with scenarios {
+  long = "y".repeat(each(61, 1000))
+  with_three_tests(() => {
+    app = start_command("TERM=dumb {two_lots}", has_piped_output: true, has_terminal: true)
+    app.type_text("accept\r{long}\raside {long}\rdone\r")
+    expect app.wait_for_exit(1s) == 0
+    expect not app.stdout().contains("accepted")
+    expect app.stdout().contains("VOUT  set aside") and app.stdout().contains(" pts  {long}\n")
+  })
+}
+
 test "with its output redirected, the dialog stays on the screen" with scenarios {
   with_three_tests(() => {
     app = start_command(two_lots, has_piped_output: true, has_terminal: true)

@@ -16,16 +16,22 @@ type Typed = line(Text) | interrupted | ended
 // What one wait brought. `bytes` is none if the input has ended, or if Ctrl-C came before any did.
 data Arrival { bytes: List<u8>?, has_ctrl_c: Bool }
 
+// A side of a race can't fail, so the read returns its failure.
 type ReadResult = got(List<u8>?) | failed(io.Error)
 
 pub fn PlainTerminal.new() -> PlainTerminal { PlainTerminal {} }
 
 // After Ctrl-C the command can be typed again. Returns none at the end of the input.
 pub fn PlainTerminal.read_command(edit self, output: Output, label: Str) -> Text? {
+  // The label is shown first, and the line is handed on just as `read_line` gave it.
   claim before PlainTerminal.read_line(now, _) { is_shown(label) and is_as_left(now, old self) }
   claim PlainTerminal.read_line called and if succeeds { is_as_left(self, old self) }
   claim every PlainTerminal.read_line(_, _) returned typed {
     typed is :interrupted or (succeeds and result == typed.as_line())
+  }
+
+  claim if succeeds {
+    last PlainTerminal.read_line(_, _) returned typed and typed is not :interrupted
   }
 
   show_and_listen(output, label, ctrl_c => {
@@ -37,6 +43,7 @@ pub fn PlainTerminal.read_command(edit self, output: Output, label: Str) -> Text
 
 // After Ctrl-C the question goes unanswered. Returns none then, and at the end of the input.
 pub fn PlainTerminal.read_answer(edit self, output: Output, label: Str) -> Text? {
+  // The label is shown first, and the line is handed on just as `read_line` gave it.
   claim before PlainTerminal.read_line(now, _) { is_shown(label) and is_as_left(now, old self) }
   claim PlainTerminal.read_line called and if succeeds { is_as_left(self, old self) }
   claim every PlainTerminal.read_line(_, _) returned typed {
@@ -83,6 +90,7 @@ fn show_and_listen(
 }
 
 fn PlainTerminal.read_line(edit self, ctrl_c: SignalQueue) -> Typed {
+  claim never uses Stdin except [wait_for_input]
   claim (succeeds and result is :interrupted) == is_ctrl_c_noticed()
 
   // A line is just what was typed, and nothing that was typed after it is lost.
