@@ -24,7 +24,7 @@ build the program and start it:
     tmp/guardband sample/specs.csv sample/gauge.csv sample/lot_*.csv
 
 In this session, the engineer tries a limit that's too wide, accepts the proposed one instead, and
-finishes. To follow along, type what comes after each `>`, and the `y`.
+finishes. To follow along, type what comes after each `>`, and answer the question with `y`.
 
     Loaded 6 tests and 50 parts. Type help for the commands.
 
@@ -161,8 +161,8 @@ isn't a number, or a row set aside with no note.
 
 ## The input files
 
-The input files are UTF-8 CSV with a heading row, and other columns are ignored. Rows whose cells are all blank are
-skipped, even above the headings, here and in the decisions file.
+The input files are UTF-8 CSV with a heading row, and other columns are ignored. Rows whose cells are
+all blank are skipped, even above the headings, here and in the decisions file.
 
 | File | Columns |
 |-|-|
@@ -191,103 +191,78 @@ million measurements load in about 3 seconds and 460 MB.
 
 ## What's proved
 
-The proofs cover what's worked out between reading and printing. Three gaps apply to all the rules below:
+The compiler proves these statements for every input. They're about what the program works out, after
+it has read your files and commands and before it prints anything. The next section says what they
+leave out.
 
-- Reading your files and your typing is only tested, including which side a typed limit is for. So is
-  what's printed or written, such as whether a card or a question shows the right numbers.
-- It's only tested that decisions are kept between commands, and after you say no.
-- A crash or a hang isn't ruled out.
+**Limits**
 
-Guardbands:
+- No accepted limit is wider than the spec less the guardband, whether it was proposed, typed or
+  resumed. So a part that's out of spec can't pass, if the tester is off by no more than the guardband.
+- Limits are refused only if they're too wide or cross each other, whatever `--digits` is. A refusal for
+  being too wide has the allowed bound.
+- Each guardband comes from its test's own row of the gauge study, and never from a row in another unit
+  than the test's.
+- A proposal, rounded or not, is never too wide, and leaves an open side open. If the exact one could be
+  accepted, so can the rounded one.
+- Rounding a number up or down to N digits, or up to 21 places, gives the closest such number on that side.
 
-- Each test's guardband comes from its own row of the gauge study, and never from a row in another unit
-  than the test's. That the test's unit is its spec's if there is one, which column a unit is read
-  from, and that matching units load, are only tested.
-- Rounding a number to 21 places never lowers it, and raises it no more than it must. That the
-  guardband is the written repeatability, rounded in that way, is only tested.
+**Yields and the ranking**
 
-Limits and yields:
+- A test's yield is the count of measured parts within its limits, out of all parts. The total counts
+  each part once, and accepted limits never raise it.
+- The ranking has every test once, and never puts one above another that loses more good parts. Tied
+  tests keep the order of the specs. A test's rank, its card and `accept` use the same proposal.
+- The session starts at the highest ranked undecided test. After `next`, an acceptance or an `aside`, it
+  goes to the nearest undecided test down the ranking, and round from the top, if there's one left.
 
-- No accepted lower limit is below the spec minimum plus the guardband, and no accepted upper limit
-  is above the spec maximum minus it. So a part that's out of spec can't pass them, as long as the
-  tester is off by no more than the guardband.
-- Limits are refused only if they break that rule or cross each other, and a refusal for being too
-  wide gives the allowed bound.
-- A test's yield is the count of measured parts within the limits, out of the count of all parts.
-- The total yield counts each part once, and accepted limits never raise it. A part passes if it has at
-  least one measurement and none is outside its limits, even if some tests didn't measure it.
+**Commands and confirmation**
 
-Rounded proposals:
+- No command is skipped. Each applies to the current test or the one that its TEST finds, and a whole
+  name, in any case, never finds a test that's called something else.
+- No command changes two tests' decisions. A refusal, a mistake or a command that only looks changes none.
+- If you ask for limits that the guardband allows, you're asked about them before the next prompt,
+  unless the input ends or fails first, or the terminal fails.
+- New limits are accepted only after a yes, and they're the ones that you just asked for, on that test.
+  Each yes accepts them once, unless they can't be saved.
+- In piped input, or at a terminal without line editing, a line reaches the console as it was typed,
+  and only y or yes, in any case, is a yes. (A leading byte-order mark is dropped, and bytes that aren't
+  UTF-8 are replaced.)
+- Without line editing, a question gets no answer once a Ctrl-C has been noticed, and the input that
+  arrived with the Ctrl-C is kept for the next line.
 
-- The proposal that's worked out from a spec is never wider than the guardband allows, and an open
-  side stays open. If the exact one could be accepted, so can the rounded one. That this is the
-  proposal you're offered is only tested.
-- Rounding a number up or down to N digits gives the closest such number on that side. That proposals
-  are rounded in that way to the N that you gave, and which are left unrounded, are only tested.
-- A test's rank, its card and `accept` all use the same proposed limits.
-- `--digits` never changes whether a pair of typed or saved limits is allowed. But `lower` or `upper`
-  alone can be refused for crossing the rounded proposal on the other side.
+**Saving and resuming**
 
-The ranking and the walk:
-
-- The ranking has every test once, and never puts one above another that loses more yield. That loss
-  is the number of parts within the test's spec that its proposed limits reject. Tied tests keep the
-  order of the specs.
-- The session starts at the highest ranked undecided test, or else at the top. After `next`, or once
-  a test is accepted or set aside, it's at the nearest undecided test down the ranking, going round
-  from the top, if there's one left.
-
-Commands:
-
-- A command applies to the current test, or to the one that its TEST finds. A whole name, in any
-  case, never finds a test that's called something else. What a fragment or Tab finds is only tested.
-- `lower`, `upper` and `limits` either refuse or ask about exactly the limits typed, and `accept` the
-  proposed ones. A side that `lower` or `upper` leaves out stays as accepted, or else as proposed.
-- No line changes the decisions of two tests. A refusal, a mistake or a command that only looks
-  changes none.
-- A refused `aside` changes no decision, and leaves you at the same test. Any other sets the current
-  test aside, unless that can't be saved. Which notes are refused is only tested.
-
-Confirmation:
-
-- No command is skipped. If you ask for limits that the guardband allows, you're asked to confirm them
-  before the next prompt, unless the terminal or the input fails, or piped input ends first.
-- New limits are accepted only after you say yes, and they're the ones that you just asked for, on
-  that test. Resumed limits need no yes.
-- Each yes accepts those limits once, unless they can't be saved.
-- In piped input, or on a terminal without line editing, a yes is y or yes in any case, and nothing
-  else. On other terminals that's only tested.
-- Without line editing, a question gets no answer once a Ctrl-C has been noticed. Noticing it, and
-  keeping the next line as a command, are only tested.
-
-Saving and resuming:
-
-- With `--decisions`, a decision is made only after a save has succeeded, and that save has exactly the
-  decisions that you're left with. If it fails, you're at the same test with the same decisions.
-- Each test resumes with its saved decision if that still holds, and is otherwise undecided. Resumed
-  limits obey today's spec and guardband, and their unit in the file doesn't contradict the test's.
-- Resuming keeps every saved decision, with its note or its limits and any unit, unless it was listed as
-  no longer holding and you agreed to drop it. That nothing else is listed is only tested.
-- Limits are accepted in the test's unit, and those that were saved with none take today's. That the
-  unit is written to the file and read back is only tested.
-- A save only replaces the file if it's found to be as this run last read or wrote it. Recovering from
-  a save that fails partway is only tested.
+- With `--decisions`, a decision is made only after a save of exactly the resulting decisions has
+  succeeded. If the save fails, you're at the same test with the same decisions.
+- A save only replaces the file if it's found to be as this run last read or wrote it.
+- Each test resumes with its saved decision if that still holds, and is otherwise undecided. No saved
+  decision is dropped unless it was listed and you agreed.
+- Limits are accepted in their test's unit, and never resume if their saved unit contradicts the test's.
 
 ## What's only tested
 
-Besides the gaps above: completion and history, which yield goes in which column, and the rounding of
-percentages. It's also only tested that the decisions file reads back exactly, and that it's whole and
-has every decision that you were told of, however the program stops.
+- **Reading.** Tests cover how files and commands are read, including which column gives a unit, which
+  unit a test gets, which side a typed limit is for, and that a repeatability is rounded up.
+- **Printing.** They cover all that's printed, such as whether a card or a question shows the right
+  numbers, and how percentages are rounded.
+- **Proposals.** They check that you're offered the proposal for that test's spec, rounded inward to
+  the digits that you gave, and which proposals are left unrounded.
+- **Names.** They check what a fragment or Tab finds, and which notes `aside` refuses.
+- **The terminal.** They cover the line editor, with its history and what it takes for a yes. They also
+  check that a Ctrl-C is noticed before the line that's typed after it.
+- **Keeping decisions.** They check that decisions last from one command to the next, including after a
+  no, and that the decisions file reads back exactly, units included. They also check that the file is
+  whole however the program stops, that a save which fails partway is undone, and that a decision which
+  still holds is never listed for dropping.
 
-Generated sessions, with four tests and up to three lots, are compared word for word with a plain
-model: the ranking, each card, refusal and question, the final table and the total. So are sessions
-that are saved and then resumed with changed inputs, along with their files. Both kinds are run with
-and without `--digits`. A limit's unit is followed through up to seven runs, whose files give it the
-same unit, another or none. Keys are tried on a simulated terminal, and saving is tried with kills, power
-cuts, a failing disk and three consoles at once. Scripts give the built program 500 tests on 10,000
-parts, 10,000 lots, and 100,000 saved decisions, and press Ctrl-C at a real terminal.
+Generated sessions, some of them saved and resumed, are compared word for word with a separate, plain
+model. Keys are tried on a simulated terminal, and saving is tried with kills, power cuts, a failing disk
+and three consoles at once. Scripts give the built program 500 tests on 10,000 parts, 10,000 lots and
+100,000 saved decisions, and press Ctrl-C at a real terminal.
 
-## What's checked as it runs
+Nothing rules out a crash or a hang. The program checks as it runs that each part has one cell for each
+test, and that indexes and sums are in range. A bug there would stop it without the final table.
 
-That each part has one cell for each test, and that indexes and sums are in range where that isn't
-proved. A bug there would stop the program, without the final table.
+To run the proofs and the tests, use `stet prove --thorough` and `stet test --thorough --scripts`.
+AGENTS.md is a map of the code.
